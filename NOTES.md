@@ -1,0 +1,18 @@
+# Notes
+
+## Open questions about the spec
+- **May two households swap directly?** The spec speaks of circles "when no two of them want a direct trade". I read that as the reason for the program and not as a ban, so a direct swap is a circle of two. Otherwise a circle of three could never have a fallback.
+- **Which comes first, helping many or helping those who have waited longest?** I put the number of households first, and waiting decides between plans that move equally many. So a long waiter whose only circle is small can lose to a larger circle, run after run.
+- **May a fallback bring in outsiders?** I decided not. It uses only the circle's remaining members, so any number of circles can fall back at once without competing for a household.
+- **How short is "short"?** At most 4 households unless the user asks for another size, from 2 to 6.
+
+## Rules that must always hold
+1. Every home that's given up is taken by exactly one household, and nobody takes a home that isn't given up.
+2. Nobody is in two chosen circles.
+3. I only get a home that I wished for, and whose landlord's conditions I meet.
+4. Everybody in my circle moves on the same day, and it's a day that I said I could move.
+5. If someone withdraws and some of the rest of us can still form a circle, we're offered one, and it keeps rules 1 to 4.
+6. We're never all left waiting when we could form a circle among ourselves.
+7. A plan that's called the best possible is: none moves more households, or as many who have waited longer.
+
+## Other rules
