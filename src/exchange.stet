@@ -1,0 +1,112 @@
+// The households on the exchange, as the input file describes them.
+import json { Json }
+import time { Date }
+
+// Ids are printed as they are, so they can't hold anything that would disturb a terminal.
+pub type Id = Text where is_printable_id(it), "can't be blank or hold control characters"
+pub type People = Int where it >= 1, "must be at least 1"
+pub type Amount = Int where it >= 0, "can't be negative"
+
+pub data Household {
+  id: Id,
+  people: People,
+  waiting_since: Date,
+  home: Home,
+  wishes: List<Id>,  // The homes that it would accept, best first.
+  can_move: List<Window>,
+  income: Amount? = none,
+  oldest_age: Amount? = none,
+  has_pets: Bool? = none,
+  papers: List<Text> = [],
+}
+
+// A home, and its landlord's conditions for whoever moves in.
+pub data Home {
+  id: Id,
+  max_people: People,
+  min_people: People = 1,
+  min_income: Amount? = none,
+  max_income: Amount? = none,
+  min_age: Amount? = none,
+  no_pets: Bool = false,
+  needs_papers: List<Text> = [],
+}
+  where min_people <= max_people, "has a min_people above its max_people",
+    is_in_order(min_income, max_income), "has a min_income above its max_income"
+
+// The days from `first` to `last`, including both.
+pub data Window { first: Date, last: Date } where first <= last, "ends before it starts"
+
+data Document { households: List<Household> }
+
+Document is Json
+
+// The rest of the program refers to a household, and to its home, by its index in `households`.
+pub type Exchange { pub readonly households: List<Household>, tenants: Map<Text, Size> }
+  // No household and no home is listed twice, so different indexes mean different ones.
+  claim every i, one in @households {
+    every j, other in @households {
+      if i != j { one.id != other.id and one.home.id != other.home.id }
+    }
+  }
+
+pub type InputError =
+  | malformed(Text)
+  | repeated_household(Text)
+  | repeated_home(Text)
+  | unknown_wish(household: Text, home: Text)
+  | repeated_wish(household: Text, home: Text)
+  | wish_for_own_home(Text)
+
+pub fn InputError.message(self) -> Text {
+  match self {
+    :malformed(reason) => reason
+    :repeated_household(id) => "household {id} is listed twice"
+    :repeated_home(id) => "home {id} is listed by two households"
+    :unknown_wish(household, home) => "household {household} wishes for {home}, which isn't listed"
+    :repeated_wish(household, home) => "household {household} wishes for {home} twice"
+    :wish_for_own_home(household) => "household {household} wishes for its own home"
+  }
+}
+
+fn is_printable_id(id: Str) -> Bool {
+  not id.is_blank() and not id.chars.any(c => c.is_unsafe_to_print())
+}
+
+fn is_in_order(low: Amount?, high: Amount?) -> Bool {
+  if (low, high) is (some(least), some(most)) { least <= most } else { true }
+}
+
+// Unknown fields are refused, since a misspelled condition would otherwise let anyone move in.
+pub fn parse(input: [u8]) -> Exchange {
+  document = json.decode_strict<Document>(input) catch e { fail InputError.malformed("{e}") }
+
+  Exchange.new(document.households)
+}
+
+pub fn Exchange.new(take households: List<Household>) -> Exchange {
+  var ids = Set<Text>(), tenants = Map<Text, Size>()
+  for index, household in households {
+    if not ids.add(household.id) { fail InputError.repeated_household(household.id) }
+    if tenants.has(household.home.id) { fail InputError.repeated_home(household.home.id) }
+    tenants[household.home.id] = index
+  }
+
+  for household in households { check_wishes(household, tenants) }
+
+  Exchange { households, tenants }
+}
+
+fn check_wishes(household: Household, tenants: Map<Text, Size>) {
+  var seen = Set<Str>()
+  for home in household.wishes {
+    if home == household.home.id { fail InputError.wish_for_own_home(household.id) }
+    if not tenants.has(home) { fail InputError.unknown_wish(household.id, home) }
+    if not seen.add(home) { fail InputError.repeated_wish(household.id, home) }
+  }
+}
+
+// Returns the household that lives in a home that somebody wishes for.
+pub fn Exchange.tenant_of(self, home: Str) -> Size {
+  @tenants.get(home) else panic("every wish is for a listed home")
+}
