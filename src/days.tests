@@ -1,0 +1,32 @@
+import ./samples { day, window }
+
+type Offset = Int where 0 <= it < 20
+type Length = Int where 0 <= it < 6
+
+fn windows_of(spans: [(Offset, Length)]) -> List<Window> {
+  spans.map(((first, length)) => window(first, first + length))
+}
+
+fn covers(windows: [Window], date: Date) -> Bool {
+  windows.any(each => each.first <= date <= each.last)
+}
+
+test "the shared days are exactly those in both lists, from the earliest day on" (
+  ours: List<(Offset, Length)>,
+  theirs: List<(Offset, Length)>,
+  earliest: Offset,
+) {
+  both = Days(windows_of(ours), day(earliest)).shared_with(Days(windows_of(theirs), day(earliest)))
+  expected = day(earliest)
+    .through(day(30))
+    .filter(date => covers(windows_of(ours), date) and covers(windows_of(theirs), date))
+  expect both.windows.flat_map(each => each.first.through(each.last)) == expected
+  expect both.first() == expected.first()
+  expect both.is_empty() == expected.is_empty()
+}
+
+test "windows that touch share one day, and neighbors share none" {
+  early = Days([window(0, 5)], day(0))
+  expect early.shared_with(Days([window(5, 9)], day(0))).first() == day(5)
+  expect early.shared_with(Days([window(6, 9)], day(0))).is_empty()
+}
