@@ -1,4 +1,5 @@
 // Made-up households for the other tests.
+import random
 import time { Date }
 import ./exchange { Home, Household, Window }
 
@@ -19,4 +20,28 @@ pub fn household(number: Int, wishes: [Int], days_waited: Int = 0) -> Household 
     wishes: wishes.map(wish => "home{wish}"),
     can_move: [window(0, 30)],
   }
+}
+
+// Returns a household for each list of wishes.
+pub fn wishing(wishes: [List<Int>]) -> List<Household> {
+  List.filled_by(wishes.size, number => household(number, wishes[number]))
+}
+
+// Sizes, dates and waits are drawn from a few values, so that they often clash or tie.
+pub fn random_households(seed: Int, count: Size, wishes_each: Size) -> List<Household> {
+  var rng = random.new(seed), households = List<Household>()
+  for number in 0..count {
+    others = List.filled_by(count, other => other).filter(other => other != number)
+    wishes = rng.sample(others, min(wishes_each, others.size))
+    var drawn = household(number, wishes, days_waited: 100 * rng.below(5))
+    drawn.people = 1 + rng.below(3)
+    drawn.home.max_people = 2 + rng.below(4)
+    drawn.can_move = List.filled_by(1 + rng.below(3), _ => {
+      first = rng.below(12) - 4
+      window(first, first + rng.below(8))
+    })
+    households.push(drawn)
+  }
+
+  households
 }

@@ -1,0 +1,47 @@
+import ./exchange { Exchange, Household }
+import ./model
+import ./samples { day, window, wishing }
+
+type Count = Int where 0 <= it <= 7
+
+fn find(households: List<Household>, max_size: CircleSize) -> List<Circle> {
+  graph = WishGraph(Exchange(households), day(0))
+  var finder = Finder(graph, max_size)
+  finder.circles_among(List.filled_by(households.size, index => Size(index)))
+}
+
+test "three households form a circle although no two can swap" {
+  expect find(wishing([[1], [2], [0]]), 3)
+    == [Circle { members: [0, 1, 2], date: day(0), rank_total: 3 }]
+  expect find(wishing([[1], [2], [0]]), 2).is_empty()
+}
+
+test "it isn't enough that each two members share a day" {
+  var households = wishing([[1], [2], [0]])
+  households[0].can_move = [window(1, 2)]
+  households[1].can_move = [window(2, 3)]
+  households[2].can_move = [window(3, 3), window(1, 1)]
+  expect find(households, 3).is_empty()
+}
+
+test "a wish that the landlord refuses breaks the circle" {
+  var households = wishing([[1], [2], [0]])
+  households[2].home.no_pets = true
+  expect find(households, 3).is_empty()
+}
+
+test "it finds the same circles as trying every order" (
+  seed: Int,
+  count: Count,
+  wishes_each: Count,
+  max_size: CircleSize,
+) {
+  households = samples.random_households(seed, count, wishes_each)
+  circles = find(households, max_size)
+  expect circles.map(circle => circle.members).sorted()
+    == model.circles(households, max_size).sorted()
+  for circle in circles {
+    expect circle.date == model.moving_day(households, circle.members)
+    expect circle.rank_total == model.rank_total(households, circle.members)
+  }
+}

@@ -1,0 +1,46 @@
+// A slow and obvious version of the spec, for small exchanges from `samples`. It calls none of the
+// program's code. Of the landlords' conditions it knows only `max_people`, as the samples do.
+import time { Date }
+import ./exchange { Household }
+import ./samples { day }
+
+// Returns the rank of the mover's wish for the tenant's home, if it may move there.
+fn rank(mover: Household, tenant: Household) -> Int? {
+  if mover.people > tenant.home.max_people { return none }
+  (try mover.wishes.find(tenant.home.id)) + 1
+}
+
+// Returns the sum of the granted wishes' ranks, if each member may move into the next one's home.
+pub fn rank_total(households: [Household], members: [Size]) -> Int? {
+  var total = 0
+  for at, member in members {
+    total += try rank(households[member], households[members[(at + 1) % members.size]])
+  }
+
+  total
+}
+
+pub fn moving_day(households: [Household], members: [Size]) -> Date? {
+  day(0).through(day(30)).first_where(date => {
+    members.all(member => households[member].can_move.any(each => each.first <= date <= each.last))
+  })
+}
+
+// Tries every order of every few households. Each circle begins with its lowest member.
+pub fn circles(households: [Household], max_size: Int) -> List<List<Size>> {
+  var orders = List<List<Size>>(), next = 0
+  for first in 0..households.size { orders.push([first]) }
+
+  while next < orders.size {
+    order = copy orders[next]
+    next += 1
+    if order.size == max_size { continue }
+    for other in order[0] + 1..households.size {
+      if not order.has(other) { orders.push(order + [other]) }
+    }
+  }
+
+  orders.filter(order => {
+    rank_total(households, order) is not none and moving_day(households, order) is not none
+  })
+}
