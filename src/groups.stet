@@ -1,0 +1,38 @@
+// Splits the circles into groups that share no household, so that each group is a choice of its
+// own.
+import graph
+import ./circles { Circle }
+import ./score { Score }
+
+// `circle` is an index in the list that was split, and `members` are numbered within the group.
+pub data Candidate { circle: Size, members: List<Size>, score: Score }
+
+pub type Group {
+  pub readonly candidates: List<Candidate> = [],
+  pub readonly candidates_of: List<List<Size>> = [],  // For each household, those that it's in.
+}
+
+pub fn Group.household_count(self) -> Size { @candidates_of.size }
+
+pub fn split(circles: [Circle], score_of: fn(Circle) -> Score) -> List<Group> {
+  var linked = graph.UnionFind.new()
+  for circle in circles {
+    for member in circle.members { _ = linked.union(circle.members[0], member) }
+  }
+
+  var groups = Map<Int, Group>(), numbers = Map<Size, Size>()
+  for index, circle in circles {
+    edit group = groups.get_or_insert(linked.find(circle.members[0]), Group {})
+    var members = List<Size>()
+    for member in circle.members {
+      number = numbers.get_or_insert(member, group.household_count())
+      if number == group.household_count() { group.candidates_of.push([]) }
+      group.candidates_of[number].push(group.candidates.size)
+      members.push(number)
+    }
+
+    group.candidates.push(Candidate { circle: index, members, score: score_of(circle) })
+  }
+
+  groups.values()
+}
