@@ -1,7 +1,11 @@
 // Made-up households for the other tests.
 import random
 import time { Date }
-import ./exchange { Home, Household, Window }
+import ./circles { CircleSize, Finder }
+import ./exchange { Exchange, Home, Household, Window }
+import ./groups { Group, split }
+import ./score { Score }
+import ./wishes { WishGraph }
 
 // Returns the date that's `offset` days after 1 March 2027.
 pub fn day(offset: Int) -> Date {
@@ -44,4 +48,12 @@ pub fn random_households(seed: Int, count: Size, wishes_each: Size) -> List<Hous
   }
 
   households
+}
+
+pub fn groups_of(households: List<Household>, max_size: CircleSize) -> List<Group> {
+  listed = Exchange(households)
+  graph = WishGraph(listed, day(0))
+  var finder = Finder(graph, max_size)
+  found = finder.circles_among(List.filled_by(households.size, index => Size(index)))
+  split(found, circle => Score.of(circle, listed, day(0)))
 }
