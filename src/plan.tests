@@ -1,0 +1,48 @@
+import ./samples { day, window }
+
+// Everybody wishes for every other home, except that h3 doesn't want home0.
+fn four_households() -> List<Household> {
+  samples.wishing([[1, 2, 3], [0, 2, 3], [0, 1, 3], [1, 2]])
+}
+
+fn swap_of(moves: [(Size, Size)], offset: Int = 5) -> Swap {
+  Swap { date: day(offset), moves: moves.map(((mover, tenant)) => Move { mover, tenant }) }
+}
+
+fn passes(swaps: List<Swap>, households: List<Household> = four_households()) -> Bool {
+  Plan.checked(Exchange(households), day(2), swaps) is not none
+}
+
+test "sound plans pass" {
+  expect passes([])
+  expect passes([swap_of([(0, 1), (1, 2), (2, 0)])])
+  expect passes([swap_of([(0, 1), (1, 0)]), swap_of([(2, 3), (3, 2)], 30)])
+}
+
+test "each home that's given up has to be taken exactly once" {
+  expect not passes([swap_of([(0, 1), (1, 2)])])
+  expect not passes([swap_of([(0, 1), (1, 0), (2, 0)])])
+  expect not passes([swap_of([(0, 1), (1, 0), (0, 2), (2, 0)])])
+  expect not passes([swap_of([(0, 9), (9, 0)])])
+}
+
+test "nobody may be in two circles" {
+  expect not passes([swap_of([(0, 1), (1, 0)]), swap_of([(1, 2), (2, 1)])])
+}
+
+test "a home has to be wished for and allowed" {
+  expect not passes([swap_of([(0, 3), (3, 0)])])
+  expect not passes([swap_of([(0, 0)])])
+
+  var households = four_households()
+  households[0].people = 5
+  expect not passes([swap_of([(0, 1), (1, 0)])], households)
+}
+
+test "the day has to suit everybody, and can't be too early" {
+  expect not passes([swap_of([(0, 1), (1, 0)], 1)])
+
+  var households = four_households()
+  households[1].can_move = [window(0, 4), window(6, 9)]
+  expect not passes([swap_of([(0, 1), (1, 0)], 5)], households)
+}
