@@ -1,0 +1,55 @@
+import ./exchange { Household }
+import ./model
+import ./samples { day, window, wishing }
+
+type Count = Int where 0 <= it <= 8
+
+fn movers(swap: Swap) -> List<Size> { swap.moves.map(move => move.mover) }
+
+fn chosen_circles(households: List<Household>, max_size: CircleSize = 4) -> List<List<Size>> {
+  propose(Exchange(households), day(0), max_size).plan.swaps.map(movers)
+}
+
+test "a circle that helps more households wins" {
+  var households = wishing([[1, 3], [2], [0], [0]])
+  households[3].waiting_since = day(-5000)
+  expect chosen_circles(households) == [[0, 1, 2]]
+}
+
+test "a longer wait wins over a better rank" {
+  var households = wishing([[1, 2], [0], [0]])
+  expect chosen_circles(households) == [[0, 1]]
+
+  households[2].waiting_since = day(-1)
+  expect chosen_circles(households) == [[0, 2]]
+}
+
+test "dates at the ends of the calendar work" {
+  first = try Date.of(0, 1, 1)
+  last = try Date.of(9999, 12, 31)
+  var households = wishing([[1, 2], [0], [0]])
+  for edit household in households { household.can_move = [exchange.Window { first, last }] }
+
+  households[1].waiting_since = last
+  households[2].waiting_since = first
+  expect propose(Exchange(households), last, 4).plan.swaps.map(movers) == [[0, 2]]
+}
+
+test "circles are listed by their moving day" {
+  var households = wishing([[1], [0], [3], [2]])
+  households[1].can_move = [window(9, 9)]
+  expect chosen_circles(households) == [[2, 3], [0, 1]]
+}
+
+test "only real circles are chosen, and those left over can't form one" (
+  seed: Int,
+  count: Count,
+  wishes_each: Count,
+) {
+  households = samples.random_households(seed, count, wishes_each)
+  chosen = chosen_circles(households)
+  possible = model.circles(households, 4)
+  moved = chosen.flat_map(members => members)
+  expect chosen.all(members => possible.has(members))
+  expect possible.all(members => members.any(member => moved.has(member)))
+}
