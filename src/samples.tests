@@ -44,6 +44,7 @@ pub fn random_households(seed: Int, count: Size, wishes_each: Size) -> List<Hous
       first = rng.below(12) - 4
       window(first, first + rng.below(8))
     })
+
     households.push(drawn)
   }
 

@@ -8,7 +8,7 @@ pub data Score {
   households: Int = 0,
   days_waited: Int = 0,
   preference: Int = 0,  // Minus the sum of the ranks, so that first choices score highest.
-  circles: Int = 0,  // More circles for the same households are shorter, and less fragile.
+  circles: Int = 0,     // More circles for the same households are shorter, and less fragile.
 }
 
 pub Score is Ordered
@@ -19,6 +19,7 @@ pub fn Score.of(circle: Circle, exchange: Exchange, date: Date) -> Score {
   days_waited = circle.members.sum(member => {
     time.days_between(exchange.households[member].waiting_since, date)
   })
+
   Score { households: circle.members.size, days_waited, preference: -circle.rank_total, circles: 1 }
 }
 

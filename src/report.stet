@@ -1,0 +1,53 @@
+// An outcome in terms of the ids that people know, and as text.
+import time { Date }
+import unicode
+import ./exchange { Household }
+import ./plan { Move, Swap }
+import ./planner { Outcome }
+
+pub data Report { households: Size, moving: Size, circles: List<CircleEntry> }
+
+pub data CircleEntry { date: Date, moves: List<MoveEntry> }
+
+// `choice` is 1 for the household's first wish.
+pub data MoveEntry { household: Text, from: Text, to: Text, choice: Size }
+
+pub fn Report.new(outcome: Outcome) -> Report {
+  households = outcome.plan.exchange.households[..]
+  Report {
+    households: households.size,
+    moving: outcome.plan.swaps.sum(swap => swap.moves.size),
+    circles: outcome.plan.swaps.map(swap => circle_entry(swap, households)),
+  }
+}
+
+fn circle_entry(swap: Swap, households: [Household]) -> CircleEntry {
+  CircleEntry { date: swap.date, moves: swap.moves.map(move => move_entry(move, households)) }
+}
+
+fn move_entry(move: Move, households: [Household]) -> MoveEntry {
+  mover = households[move.mover]
+  to = households[move.tenant].home.id
+  position = mover.wishes.find(to) else panic("a plan grants only wishes")
+  MoveEntry { household: mover.id, from: mover.home.id, to, choice: position + 1 }
+}
+
+pub fn Report.to_text(self) -> Text {
+  households = @households.with_noun("household", "households")
+  circles = @circles.size.with_noun("circle", "circles")
+  var text = "{@moving.with_commas()} of {households} can move, in {circles}.\n"
+  for index, circle in @circles {
+    text.add("\nCircle {index + 1}, moving on {circle.date}\n")
+    text.add(moves_table(circle.moves, "  "))
+  }
+
+  text
+}
+
+fn moves_table(moves: [MoveEntry], indent: Str) -> Text {
+  rows: List<List<Text>> = moves.map(move => {
+    ["{indent}{move.household}", move.from, "-> {move.to}", "(choice {move.choice})"]
+  })
+
+  unicode.format_table(rows, [])
+}
