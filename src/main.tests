@@ -7,6 +7,8 @@ fn with_tool(scene: fn()) {
   scenarios.run(main, autostart: false, files: [("in", riverside)], scene)
 }
 
+// Chen and Dunn can't swap, since Chen's landlord bans pets and Dunn hasn't said that they have
+// none.
 const riverside_text = """
   4 of 5 households can move, in 1 circle.
 
@@ -15,6 +17,11 @@ const riverside_text = """
     Bello   9 Birch Lane   -> 5 Cedar Court  (choice 1)
     Chen    5 Cedar Court  -> 1 Dock Street  (choice 1)
     Dunn    1 Dock Street  -> 2 Alder Row    (choice 2)
+    If Dunn withdraws:
+      Abbott  2 Alder Row    -> 9 Birch Lane   (choice 1)
+      Bello   9 Birch Lane   -> 5 Cedar Court  (choice 1)
+      Chen    5 Cedar Court  -> 2 Alder Row    (choice 2)
+    No fallback if anyone else withdraws.
 
   """
 

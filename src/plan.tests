@@ -46,3 +46,17 @@ test "the day has to suit everybody, and can't be too early" {
   households[1].can_move = [window(0, 4), window(6, 9)]
   expect not passes([swap_of([(0, 1), (1, 0)], 5)], households)
 }
+
+fn with_fallback(without: Size, moves: [(Size, Size)]) -> List<Swap> {
+  fallback = Fallback { without, moves: swap_of(moves).moves }
+  [Swap { ..swap_of([(0, 1), (1, 2), (2, 0)]), fallbacks: [fallback] }]
+}
+
+test "a fallback has to be a sound circle of the remaining members" {
+  expect passes(with_fallback(0, [(1, 2), (2, 1)]))
+  expect not passes(with_fallback(1, [(1, 2), (2, 1)]))
+  expect not passes(with_fallback(3, [(1, 2), (2, 1)]))
+  expect not passes(with_fallback(0, [(1, 3), (3, 1)]))
+  expect not passes(with_fallback(0, [(1, 2), (2, 0)]))
+  expect not passes(with_fallback(0, []))
+}

@@ -3,7 +3,7 @@ import time { Date }
 import ./circles { Circle, CircleSize, Finder }
 import ./exchange { Exchange }
 import ./groups
-import ./plan { Move, Plan, Swap }
+import ./plan { Fallback, Move, Plan, Swap }
 import ./score { Score }
 import ./selection { Selection }
 import ./wishes { WishGraph }
@@ -18,7 +18,12 @@ pub fn propose(exchange: Exchange, earliest: Date, max_size: CircleSize) -> Outc
   found = finder.circles_among(everybody)
   chosen = choose(found, circle => Score.of(circle, exchange, earliest))
 
-  swaps = chosen.sorted_by(circle => (circle.date, circle.members[0])).map(swap_of)
+  var swaps = List<Swap>()
+  for circle in chosen.sorted_by(each => (each.date, each.members[0])) {
+    fallbacks = fallbacks_for(circle, edit finder, each => Score.of(each, exchange, earliest))
+    swaps.push(Swap { date: circle.date, moves: moves_of(circle), fallbacks })
+  }
+
   plan = Plan.checked(exchange, earliest, swaps) else panic("the search broke a rule")
   Outcome { plan }
 }
@@ -34,11 +39,22 @@ fn choose(found: [Circle], score_of: fn(Circle) -> Score) -> List<Circle> {
   chosen
 }
 
-fn swap_of(circle: Circle) -> Swap {
+// Returns, for each member, the best circle that the others can form, if there is one.
+fn fallbacks_for(
+  circle: Circle,
+  edit finder: Finder,
+  score_of: fn(Circle) -> Score,
+) -> List<Fallback> {
+  inner = finder.circles_among(circle.members)
+  circle.members.filter_map(without => {
+    remaining = inner.filter(each => not each.members.has(without))
+    Fallback { without, moves: moves_of(try remaining.max_by(score_of)) }
+  })
+}
+
+fn moves_of(circle: Circle) -> List<Move> {
   members = circle.members
-  moves = List.filled_by(members.size, at => {
+  List.filled_by(members.size, at => {
     Move { mover: members[at], tenant: members[(at + 1) % members.size] }
   })
-
-  Swap { date: circle.date, moves }
 }

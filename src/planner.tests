@@ -53,3 +53,32 @@ test "only real circles are chosen, and those left over can't form one" (
   expect chosen.all(members => possible.has(members))
   expect possible.all(members => members.any(member => moved.has(member)))
 }
+
+test "a member has a fallback exactly when the others can form a circle, and it's the largest" (
+  seed: Int,
+  count: Count,
+  wishes_each: Count,
+  max_size: CircleSize,
+) {
+  households = samples.random_households(seed, min(count, 7), wishes_each)
+  possible = model.circles(households, max_size)
+  for swap in propose(Exchange(households), day(0), max_size).plan.swaps {
+    for without in movers(swap) {
+      others = movers(swap).filter(member => member != without)
+      inner = possible.filter(members => members.all(member => others.has(member)))
+      fallback = swap.fallbacks.first_where(each => each.without == without)
+      expect fallback?.moves.size == inner.map(members => members.size).max()
+    }
+  }
+}
+
+test "a fallback favors those who have waited longest" {
+  // Without h3, h1 can swap with either of its neighbors.
+  (longest, expected) = each((0, [0, 1]), (2, [1, 2]))
+  var households = wishing([[1], [2, 0], [3, 1], [0]])
+  households[longest].waiting_since = day(-1)
+  listed = Exchange(households)
+  swaps = propose(listed, day(0), 4).plan.swaps
+  fallback = try swaps[0].fallbacks.first_where(each => each.without == 3)
+  expect fallback.moves.map(move => Int(move.mover)) == expected
+}

@@ -7,7 +7,8 @@ import ./planner { Outcome }
 
 pub data Report { households: Size, moving: Size, circles: List<CircleEntry> }
 
-pub data CircleEntry { date: Date, moves: List<MoveEntry> }
+pub data CircleEntry { date: Date, moves: List<MoveEntry>, fallbacks: List<FallbackEntry> }
+pub data FallbackEntry { without: Text, moves: List<MoveEntry> }
 
 // `choice` is 1 for the household's first wish.
 pub data MoveEntry { household: Text, from: Text, to: Text, choice: Size }
@@ -22,7 +23,16 @@ pub fn Report.new(outcome: Outcome) -> Report {
 }
 
 fn circle_entry(swap: Swap, households: [Household]) -> CircleEntry {
-  CircleEntry { date: swap.date, moves: swap.moves.map(move => move_entry(move, households)) }
+  fallbacks = swap.fallbacks.map(fallback => FallbackEntry {
+    without: households[fallback.without].id,
+    moves: fallback.moves.map(move => move_entry(move, households)),
+  })
+
+  CircleEntry {
+    date: swap.date,
+    moves: swap.moves.map(move => move_entry(move, households)),
+    fallbacks,
+  }
 }
 
 fn move_entry(move: Move, households: [Household]) -> MoveEntry {
@@ -39,6 +49,23 @@ pub fn Report.to_text(self) -> Text {
   for index, circle in @circles {
     text.add("\nCircle {index + 1}, moving on {circle.date}\n")
     text.add(moves_table(circle.moves, "  "))
+    text.add(fallbacks_text(circle))
+  }
+
+  text
+}
+
+fn fallbacks_text(circle: CircleEntry) -> Text {
+  if circle.fallbacks.is_empty() { return "  No fallback if anyone withdraws.\n" }
+
+  var text = ""
+  for fallback in circle.fallbacks {
+    text.add("  If {fallback.without} withdraws:\n")
+    text.add(moves_table(fallback.moves, "    "))
+  }
+
+  if circle.fallbacks.size < circle.moves.size {
+    text.add("  No fallback if anyone else withdraws.\n")
   }
 
   text

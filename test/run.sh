@@ -28,6 +28,7 @@ cat > in <<'END'
 END
 expect_exit 0 "$PROGRAM" in --earliest 2027-01-01
 expect_text out 'Circle 1, moving on 2027-03-09'
+expect_text out 'No fallback if anyone withdraws.'
 
 echo '{' > broken
 expect_exit 1 "$PROGRAM" broken
