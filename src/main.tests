@@ -11,6 +11,7 @@ fn with_tool(scene: fn()) {
 // none.
 const riverside_text = """
   4 of 5 households can move, in 1 circle.
+  This is the best possible plan.
 
   Circle 1, moving on 2027-04-01
     Abbott  2 Alder Row    -> 9 Birch Lane   (choice 1)

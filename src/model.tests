@@ -44,3 +44,22 @@ pub fn circles(households: [Household], max_size: Int) -> List<List<Size>> {
     rank_total(households, order) is not none and moving_day(households, order) is not none
   })
 }
+
+// Plans compare by households moved, then days waited, then low ranks, and then number of circles.
+pub fn merit(households: [Household], plan: [List<Size>]) -> (Int, Int, Int, Int) {
+  moved = plan.flat_map(members => members)
+  waited = moved.sum(member => time.days_between(households[member].waiting_since, day(0)))
+  ranks = plan.sum(members => rank_total(households, members) else panic("not a circle"))
+  (moved.size, waited, -ranks, plan.size)
+}
+
+// Tries every set of circles that share nobody.
+pub fn best_merit(households: [Household], max_size: Int) -> (Int, Int, Int, Int) {
+  var plans: List<List<List<Size>>> = [[]]
+  for circle in circles(households, max_size) {
+    with_room = plans.filter(plan => plan.all(other => not other.any(member => circle.has(member))))
+    for plan in with_room { plans.push(plan + [circle]) }
+  }
+
+  plans.map(plan => merit(households, plan)).max() else panic("the empty plan is always there")
+}

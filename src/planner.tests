@@ -82,3 +82,27 @@ test "a fallback favors those who have waited longest" {
   fallback = try swaps[0].fallbacks.first_where(each => each.without == 3)
   expect fallback.moves.map(move => Int(move.mover)) == expected
 }
+
+test "a small exchange gets the best of all possible plans" (
+  seed: Int,
+  count: Count,
+  wishes_each: Count,
+  max_size: CircleSize,
+) {
+  households = samples.random_households(seed, count, min(wishes_each, 5))
+  listed = Exchange(households)
+  outcome = propose(listed, day(0), max_size)
+  expect outcome.is_best
+  expect model.merit(households, outcome.plan.swaps.map(movers))
+    == model.best_merit(households, max_size)
+}
+
+test "two circles together can beat the largest one" {
+  households = wishing([[1, 3], [2, 4], [0], [0], [1]])
+  expect chosen_circles(households).sorted() == [[0, 3], [1, 4]]
+}
+
+test "a plan for a large group isn't called the best" {
+  households = wishing(List.filled_by(70, at => [(at + 1) % 70, (at + 69) % 70]))
+  expect not propose(Exchange(households), day(0), 4).is_best
+}

@@ -5,7 +5,7 @@ import ./exchange { Household }
 import ./plan { Move, Swap }
 import ./planner { Outcome }
 
-pub data Report { households: Size, moving: Size, circles: List<CircleEntry> }
+pub data Report { households: Size, moving: Size, is_best: Bool, circles: List<CircleEntry> }
 
 pub data CircleEntry { date: Date, moves: List<MoveEntry>, fallbacks: List<FallbackEntry> }
 pub data FallbackEntry { without: Text, moves: List<MoveEntry> }
@@ -18,6 +18,7 @@ pub fn Report.new(outcome: Outcome) -> Report {
   Report {
     households: households.size,
     moving: outcome.plan.swaps.sum(swap => swap.moves.size),
+    is_best: outcome.is_best,
     circles: outcome.plan.swaps.map(swap => circle_entry(swap, households)),
   }
 }
@@ -46,6 +47,14 @@ pub fn Report.to_text(self) -> Text {
   households = @households.with_noun("household", "households")
   circles = @circles.size.with_noun("circle", "circles")
   var text = "{@moving.with_commas()} of {households} can move, in {circles}.\n"
+  text.add(
+    if @is_best {
+      "This is the best possible plan.\n"
+    } else {
+      "This is the best plan found. There were too many to try them all.\n"
+    }
+  )
+
   for index, circle in @circles {
     text.add("\nCircle {index + 1}, moving on {circle.date}\n")
     text.add(moves_table(circle.moves, "  "))
