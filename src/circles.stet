@@ -1,7 +1,8 @@
 // The search for circles whose members share a moving day.
+import random
 import time { Date }
 import ./days { Days }
-import ./wishes { WishGraph }
+import ./wishes { Wish, WishGraph }
 
 pub type CircleSize = Int where 2 <= it <= 6
 
@@ -11,6 +12,13 @@ pub data Circle {
   date: Date,       // The first day on which they can all move.
   rank_total: Int,  // The sum of the ranks of the wishes that it grants.
 }
+
+// A household that's in `listed_each` circles or more is crowded, and gets `sampled_each` draws.
+pub data Limits { listed_each: Int, sampled_each: Int } where listed_each >= 1, sampled_each >= 1
+
+pub data Listing { circles: List<Circle>, is_complete: Bool }
+
+data Goal { max_size: CircleSize, max_found: Int, is_random: Bool = false }
 
 // What's known about the number of moves that it takes to get from a household to the one where the
 // search started. It's only used to skip dead ends, so it can ignore dates.
@@ -25,6 +33,7 @@ pub type Finder {
   measured: List<Size> = [],  // The households whose distances have to be reset.
   path: List<Size> = [],
   found: List<Circle> = [],
+  rng: random.Rng,
 }
 
 pub fn Finder.new(graph: WishGraph, max_size: CircleSize) -> Finder {
@@ -33,39 +42,83 @@ pub fn Finder.new(graph: WishGraph, max_size: CircleSize) -> Finder {
     max_size,
     is_open: List.filled(graph.wishes.size, false),
     distances: List.filled(graph.wishes.size, Distance {}),
+    rng: random.new(0),
   }
 }
 
 // Returns each circle that these households can form among themselves, once.
 pub fn Finder.circles_among(edit self, households: [Size]) -> List<Circle> {
+  @list_among(households, Limits { listed_each: Int.max_value(), sampled_each: 1 }).circles
+}
+
+// The same, but where wishes are so dense that there are too many circles, it returns a sample.
+// Even then, each household that's in any circle is in one that's returned.
+pub fn Finder.list_among(edit self, households: [Size], limits: Limits) -> Listing {
   for household in households { @is_open[household] = true }
 
-  var circles = List<Circle>()
+  // Once all of a household's circles are listed, it's closed, so that they aren't found again.
+  var circles = List<Circle>(), crowded = List<Size>()
   for household in households {
-    circles.append(@circles_through(household))
-    @is_open[household] = false
+    @measure_distances_to(household)
+    found = @search(household, Goal { max_size: @max_size, max_found: limits.listed_each })
+    if found.size == limits.listed_each {
+      crowded.push(household)
+    } else {
+      circles.append(found)
+      @is_open[household] = false
+    }
+  }
+
+  circles.append(@sample(crowded, limits.sampled_each))
+  for household in crowded { @is_open[household] = false }
+
+  Listing { circles, is_complete: crowded.is_empty() }
+}
+
+// Draws up to `count` circles through each household. They're of mixed sizes, since large circles
+// alone seldom fit together without leaving somebody out.
+fn Finder.sample(edit self, households: [Size], count: Int) -> List<Circle> {
+  var circles = List<Circle>(), seen = Set<List<Size>>()
+  for household in households {
+    @measure_distances_to(household)
+    for draw in 0..count {
+      max_size = @max_size - draw % (@max_size - 1)
+      var circle =
+        @search(household, Goal { max_size, max_found: 1, is_random: true }).pop() else continue
+      circle.members = from_lowest(circle.members)
+      if seen.add(circle.members) { circles.push(circle) }
+    }
   }
 
   circles
 }
 
-fn Finder.circles_through(edit self, start: Size) -> List<Circle> {
-  @measure_distances_to(start)
-  @extend_path(start, @graph.days[start], 0)
+fn from_lowest(members: [Size]) -> List<Size> {
+  lowest = members.find_min_by(member => member) else panic("a circle has members")
+  List.filled_by(members.size, at => members[(lowest + at) % members.size])
+}
+
+// Returns circles of open households through `start`, whose distances have to be measured first.
+fn Finder.search(edit self, start: Size, goal: Goal) -> List<Circle> {
+  @extend_path(start, @graph.days[start], 0, goal)
   replace(edit @found, [])
 }
 
 // Adds `mover` to the path, and finds the circles that begin that way. `days` are those that suit
 // the whole path, including `mover`.
-fn Finder.extend_path(edit self, mover: Size, days: Days, rank_total: Int) {
+fn Finder.extend_path(edit self, mover: Size, days: Days, rank_total: Int, goal: Goal) {
   date = days.first() else return
   graph = @graph
+  wishes = graph.wishes[mover]
+  skipped = if goal.is_random and not wishes.is_empty() { @rng.below(wishes.size) } else { 0 }
   @path.push(mover)
-  for wish in graph.wishes[mover] {
-    if wish.tenant == @path[0] {
-      @found.push(Circle { members: @path, date, rank_total: rank_total + wish.rank })
-    } else if @can_return(wish.tenant, @max_size - @path.size) and not @path.has(wish.tenant) {
-      @extend_path(wish.tenant, days.shared_with(graph.days[wish.tenant]), rank_total + wish.rank)
+  for turn in 0..wishes.size {
+    if @found.size == goal.max_found { break }
+    Wish { tenant, rank } = wishes[(skipped + turn) % wishes.size]
+    if tenant == @path[0] {
+      @found.push(Circle { members: @path, date, rank_total: rank_total + rank })
+    } else if @can_return(tenant, goal.max_size - @path.size) and not @path.has(tenant) {
+      @extend_path(tenant, days.shared_with(graph.days[tenant]), rank_total + rank, goal)
     }
   }
 

@@ -45,3 +45,29 @@ test "it finds the same circles as trying every order" (
     expect circle.rank_total == model.rank_total(households, circle.members)
   }
 }
+
+type Few = Int where 1 <= it <= 4
+
+test "a sample has only real circles, and leaves out no household that's in one" (
+  seed: Int,
+  count: Count,
+  max_size: CircleSize,
+  listed_each: Few,
+  sampled_each: Few,
+) {
+  households = samples.random_households(seed, count, 5)
+  graph = WishGraph(Exchange(households), day(0))
+  var finder = Finder(graph, max_size)
+  everybody = List.filled_by(count, index => Size(index))
+  listing = finder.list_among(everybody, Limits { listed_each, sampled_each })
+  listed = listing.circles.map(circle => from_lowest(circle.members))
+  possible = model.circles(households, max_size)
+  expect Set.of(listed).size == listed.size and listed.all(members => possible.has(members))
+  expect Set.of(listed.flat_map(members => members))
+    == Set.of(possible.flat_map(members => members))
+  if listing.is_complete { expect listed.size == possible.size }
+
+  // Nothing is left over to disturb the next search.
+  others = everybody.filter(household => household != 0)
+  expect finder.circles_among(others).size == possible.count(members => not members.has(0))
+}

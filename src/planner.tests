@@ -106,3 +106,23 @@ test "a plan for a large group isn't called the best" {
   households = wishing(List.filled_by(70, at => [(at + 1) % 70, (at + 69) % 70]))
   expect not propose(Exchange(households), day(0), 4).is_best
 }
+
+const least_effort = Effort { listed_circles: 1, sampled_circles: 1, exact_steps_each: 0 }
+
+test "even with the least effort, those left over can't form a circle" (
+  seed: Int,
+  count: Count,
+  wishes_each: Count,
+) {
+  households = samples.random_households(seed, count, wishes_each)
+  listed = Exchange(households)
+  outcome = propose(listed, day(0), 4, least_effort)
+  moved = outcome.plan.swaps.flat_map(movers)
+  expect model.circles(households, 4).all(members => members.any(member => moved.has(member)))
+  expect outcome.is_best == moved.is_empty()
+}
+
+test "a plan that's chosen from a sample isn't called the best" {
+  listed = Exchange(wishing([[1, 2], [0, 2], [0, 1]]))
+  expect not propose(listed, day(0), 4, Effort { listed_circles: 3, sampled_circles: 3 }).is_best
+}
