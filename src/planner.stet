@@ -1,20 +1,25 @@
 // From an exchange to a plan: find the circles, choose among them, and check the result.
 import time { Date }
+import ./anneal
 import ./circles { Circle, CircleSize, Finder, Limits }
 import ./exact
 import ./exchange { Exchange }
-import ./groups { Group }
+import ./groups
 import ./plan { Fallback, Move, Plan, Swap }
 import ./score { Score }
-import ./selection { Selection }
 import ./wishes { WishGraph }
 
-// Work is limited by counts and not by time, so that an input always gets the same plan.
+// Work is limited by counts and not by time, so that an input always gets the same plan. Each count
+// is shared out among the households.
 pub data Effort {
-  listed_circles: Int = 2_000_000,  // These two are shared out among the households.
+  listed_circles: Int = 2_000_000,
   sampled_circles: Int = 500_000,
-  exact_steps_each: Int = 50_000,  // This is for each household in a group.
+  exact_steps: Int = 500_000_000,
+  annealing_steps: Int = 100_000_000,
 }
+
+// A smaller exchange has no use for all of the steps, and gets the shares of one of this size.
+const full_effort_households = 10_000
 
 // `is_best` means that no plan with circles of the allowed size has a higher score.
 pub data Outcome { plan: Plan, is_best: Bool }
@@ -35,7 +40,12 @@ pub fn propose(
   // A sample may miss circles among those who are left over, so they get another round.
   while not free.is_empty() {
     listing = finder.list_among(free, effort.limits_for(free.size))
-    choice.add_from(listing.circles, effort, circle => Score.of(circle, exchange, earliest))
+    choice.add_from(
+      listing.circles,
+      free.size,
+      effort,
+      circle => Score.of(circle, exchange, earliest),
+    )
     if listing.is_complete { break }
     choice.is_best = false
     moving = Set.of(choice.circles.flat_map(circle => circle.members))
@@ -59,20 +69,22 @@ fn Effort.limits_for(self, households: Size) -> Limits {
   }
 }
 
-fn Choice.add_from(edit self, found: [Circle], effort: Effort, score_of: fn(Circle) -> Score) {
+// `found` are the circles among `households` households.
+fn Choice.add_from(
+  edit self,
+  found: [Circle],
+  households: Size,
+  effort: Effort,
+  score_of: fn(Circle) -> Score,
+) {
+  shares = max(households, full_effort_households)
   for group in groups.split(found, score_of) {
-    best = exact.best_selection(group, effort.exact_steps_each * group.household_count())
+    size = group.household_count()
+    best = exact.best_selection(group, effort.exact_steps * size / shares)
     if best is none { @is_best = false }
-    for candidate in (best else good_selection(group)).chosen() {
-      @circles.push(found[group.candidates[candidate].circle])
-    }
+    selection = best else anneal.good_selection(group, effort.annealing_steps * size / shares)
+    for candidate in selection.chosen() { @circles.push(found[group.candidates[candidate].circle]) }
   }
-}
-
-fn good_selection(group: Group) -> Selection {
-  var selection = Selection(group)
-  selection.improve()
-  selection
 }
 
 // Returns, for each member, the best circle that the others can form, if there is one.

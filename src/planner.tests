@@ -107,7 +107,12 @@ test "a plan for a large group isn't called the best" {
   expect not propose(Exchange(households), day(0), 4).is_best
 }
 
-const least_effort = Effort { listed_circles: 1, sampled_circles: 1, exact_steps_each: 0 }
+const least_effort = Effort {
+  listed_circles: 1,
+  sampled_circles: 1,
+  exact_steps: 0,
+  annealing_steps: 0,
+}
 
 test "even with the least effort, those left over can't form a circle" (
   seed: Int,
