@@ -2,7 +2,7 @@
 import random
 import time { Date }
 import ./days { Days }
-import ./wishes { Wish, WishGraph }
+import ./wishes { Wish, WishGraph, Wisher }
 
 pub type CircleSize = Int where 2 <= it <= 6
 
@@ -21,8 +21,12 @@ pub data Listing { circles: List<Circle>, is_complete: Bool }
 data Goal { max_size: CircleSize, max_found: Int, is_random: Bool = false }
 
 // What's known about the number of moves that it takes to get from a household to the one where the
-// search started. It's only used to skip dead ends, so it can ignore dates.
-data Distance { at_most: Int = Int.max_value(), more_than: Int = 0 }
+// search started. The counts only serve to skip dead ends, so they can ignore dates.
+data Distance {
+  at_most: Int = Int.max_value(),
+  more_than: Int = 0,
+  closing_rank: Size? = none,  // The rank of its wish for the start's home, if it has one.
+}
 
 // Its lists are as long as the exchange and are reused, so a search of a few households is cheap.
 pub type Finder {
@@ -108,21 +112,26 @@ fn Finder.search(edit self, start: Size, goal: Goal) -> List<Circle> {
 // the whole path, including `mover`.
 fn Finder.extend_path(edit self, mover: Size, days: Days, rank_total: Int, goal: Goal) {
   date = days.first() else return
-  graph = @graph
-  wishes = graph.wishes[mover]
-  skipped = if goal.is_random and not wishes.is_empty() { @rng.below(wishes.size) } else { 0 }
   @path.push(mover)
-  for turn in 0..wishes.size {
-    if @found.size == goal.max_found { break }
-    Wish { tenant, rank } = wishes[(skipped + turn) % wishes.size]
-    if tenant == @path[0] {
-      @found.push(Circle { members: @path, date, rank_total: rank_total + rank })
-    } else if @can_return(tenant, goal.max_size - @path.size) and not @path.has(tenant) {
-      @extend_path(tenant, days.shared_with(graph.days[tenant]), rank_total + rank, goal)
-    }
+  if @path.size < goal.max_size { @try_wishes(mover, days, rank_total, goal) }
+  if @distances[mover].closing_rank is some(rank) and @found.size < goal.max_found {
+    @found.push(Circle { members: @path, date, rank_total: rank_total + rank })
   }
 
   _ = @path.pop()
+}
+
+fn Finder.try_wishes(edit self, mover: Size, days: Days, rank_total: Int, goal: Goal) {
+  graph = @graph
+  wishes = graph.wishes[mover]
+  skipped = if goal.is_random and not wishes.is_empty() { @rng.below(wishes.size) } else { 0 }
+  for turn in 0..wishes.size {
+    if @found.size == goal.max_found { return }
+    Wish { tenant, rank } = wishes[(skipped + turn) % wishes.size]
+    if @can_return(tenant, goal.max_size - @path.size) and not @path.has(tenant) {
+      @extend_path(tenant, days.shared_with(graph.days[tenant]), rank_total + rank, goal)
+    }
+  }
 }
 
 // Searching half of a circle backward and half forward visits far fewer households than searching
@@ -138,9 +147,11 @@ fn Finder.measure_distances_to(edit self, start: Size) {
   var next = 0
   while @measured.get(next) is some(tenant) and @distances[tenant].at_most < @backward_moves() {
     moves = @distances[tenant].at_most + 1
-    for mover in @graph.wished_by[tenant] {
+    for wisher in @graph.wished_by[tenant] {
+      Wisher { mover, rank } = wisher
       if @is_open[mover] and @distances[mover].at_most > moves {
         @distances[mover].at_most = moves
+        if tenant == start { @distances[mover].closing_rank = rank }
         @measured.push(mover)
       }
     }

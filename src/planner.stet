@@ -12,8 +12,8 @@ import ./wishes { WishGraph }
 // Work is limited by counts and not by time, so that an input always gets the same plan. Each count
 // is shared out among the households.
 pub data Effort {
-  listed_circles: Int = 2_000_000,
-  sampled_circles: Int = 500_000,
+  listed_circles: Int = 4_000_000,
+  sampled_circles: Int = 2_000_000,
   exact_steps: Int = 500_000_000,
   annealing_steps: Int = 100_000_000,
 }
