@@ -131,3 +131,13 @@ test "a plan that's chosen from a sample isn't called the best" {
   listed = Exchange(wishing([[1, 2], [0, 2], [0, 1]]))
   expect not propose(listed, day(0), 4, Effort { listed_circles: 3, sampled_circles: 3 }).is_best
 }
+
+type Limit = Int where 3 <= it <= 6
+
+test "allowing longer circles never gives a worse plan" (seed: Int, max_size: Limit) {
+  households = samples.random_households(seed, 16, 6)
+  listed = Exchange(households)
+  shorter = propose(listed, day(0), max_size - 1, least_effort).plan.swaps.map(movers)
+  longer = propose(listed, day(0), max_size, least_effort).plan.swaps.map(movers)
+  expect model.merit(households, longer) >= model.merit(households, shorter)
+}

@@ -1,0 +1,90 @@
+// Which circles to propose.
+import ./anneal
+import ./circles { Circle, CircleSize, Finder, Limits }
+import ./exact
+import ./groups
+import ./score { Score }
+import ./wishes { WishGraph }
+
+// Work is limited by counts and not by time, so that an input always gets the same plan. Each count
+// is shared out among the households.
+pub data Effort {
+  listed_circles: Int = 4_000_000,
+  sampled_circles: Int = 2_000_000,
+  exact_steps: Int = 500_000_000,
+  annealing_steps: Int = 100_000_000,
+}
+
+// A smaller exchange has no use for all of the steps, and gets the shares of one of this size.
+const full_effort_households = 10_000
+
+// `is_best` means that no set of circles of the allowed size has a higher score.
+pub data Choice { circles: List<Circle> = [], score: Score = Score {}, is_best: Bool = true }
+
+// Longer circles are so many that the search can do worse with them than without. So unless the
+// answer is exact, each smaller limit is tried too, and a higher limit never gives a worse plan.
+pub fn choose(
+  graph: WishGraph,
+  max_size: CircleSize,
+  effort: Effort,
+  score_of: fn(Circle) -> Score,
+) -> Choice {
+  choice = extended(Choice {}, graph, max_size, effort, score_of)
+  if choice.is_best or max_size == 2 { return choice }
+
+  shorter = choose(graph, max_size - 1, effort, score_of)
+  if shorter.score <= choice.score { return choice }
+
+  // A circle that's too long for `shorter` may still fit among those whom it leaves out.
+  extended(Choice { ..shorter, is_best: false }, graph, max_size, effort, score_of)
+}
+
+// Adds circles of the households that aren't moving yet, until those left over can't form one.
+fn extended(
+  take choice: Choice,
+  graph: WishGraph,
+  max_size: CircleSize,
+  effort: Effort,
+  score_of: fn(Circle) -> Score,
+) -> Choice {
+  var finder = Finder(graph, max_size)
+  var free = List.filled_by(graph.wishes.size, index => Size(index))
+  loop {
+    moving = Set.of(choice.circles.flat_map(circle => circle.members))
+    free.retain(household => not moving.has(household))
+    if free.is_empty() { return choice }
+
+    listing = finder.list_among(free, effort.limits_for(free.size))
+    choice.add_from(listing.circles, free.size, effort, score_of)
+    if listing.is_complete { return choice }
+
+    // A sample may miss circles among those who are left over, so they get another round.
+    choice.is_best = false
+  }
+}
+
+fn Effort.limits_for(self, households: Size) -> Limits {
+  Limits {
+    listed_each: @listed_circles.ceil_div(households),
+    sampled_each: @sampled_circles.ceil_div(households),
+  }
+}
+
+// `found` are the circles among `households` households.
+fn Choice.add_from(
+  edit self,
+  found: [Circle],
+  households: Size,
+  effort: Effort,
+  score_of: fn(Circle) -> Score,
+) {
+  shares = max(households, full_effort_households)
+  for group in groups.split(found, score_of) {
+    size = group.household_count()
+    best = exact.best_selection(group, effort.exact_steps * size / shares)
+    if best is none { @is_best = false }
+    selection = best else anneal.good_selection(group, effort.annealing_steps * size / shares)
+    @score = @score.plus(selection.score)
+    for candidate in selection.chosen() { @circles.push(found[group.candidates[candidate].circle]) }
+  }
+}
