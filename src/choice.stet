@@ -48,7 +48,7 @@ fn extended(
   score_of: fn(Circle) -> Score,
 ) -> Choice {
   var finder = Finder(graph, max_size)
-  var free = List.filled_by(graph.wishes.size, index => Size(index))
+  var free = graph.everybody()
   loop {
     moving = Set.of(choice.circles.flat_map(circle => circle.members))
     free.retain(household => not moving.has(household))

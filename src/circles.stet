@@ -79,6 +79,18 @@ pub fn Finder.list_among(edit self, households: [Size], limits: Limits) -> Listi
   Listing { circles, is_complete: crowded.is_empty() }
 }
 
+// Returns those of these households that can form a circle with any others on the exchange.
+pub fn Finder.those_in_any_circle(edit self, households: [Size]) -> List<Size> {
+  @is_open.fill(true)
+  in_circles = households.filter(household => {
+    @measure_distances_to(household)
+    not @search(household, Goal { max_size: @max_size, max_found: 1 }).is_empty()
+  })
+
+  @is_open.fill(false)
+  in_circles
+}
+
 // Draws up to `count` circles through each household. They're of mixed sizes, since large circles
 // alone seldom fit together without leaving somebody out.
 fn Finder.sample(edit self, households: [Size], count: Int) -> List<Circle> {

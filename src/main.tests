@@ -24,6 +24,9 @@ const riverside_text = """
       Chen    5 Cedar Court  -> 2 Alder Row    (choice 2)
     No fallback if anyone else withdraws.
 
+  Still waiting
+    Evans  since 2026-08-14  has no wish that it qualifies for and shares a moving day with
+
   """
 
 test "it prints the proposals for a file or standard input" with scenarios {

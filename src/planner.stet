@@ -5,10 +5,11 @@ import ./circles { Circle, CircleSize, Finder }
 import ./exchange { Exchange }
 import ./plan { Fallback, Move, Plan, Swap }
 import ./score { Score }
+import ./waiting { Waiting, left_waiting }
 import ./wishes { WishGraph }
 
 // `is_best` means that no plan with circles of the allowed size has a higher score.
-pub data Outcome { plan: Plan, is_best: Bool }
+pub data Outcome { plan: Plan, is_best: Bool, waiting: List<Waiting> }
 
 // Nobody moves before `earliest`.
 pub fn propose(
@@ -27,7 +28,8 @@ pub fn propose(
   }
 
   plan = Plan.checked(exchange, earliest, swaps) else panic("the search broke a rule")
-  Outcome { plan, is_best: chosen.is_best }
+  waiting = left_waiting(plan, graph, max_size)
+  Outcome { plan, is_best: chosen.is_best, waiting }
 }
 
 // Returns, for each member, the best circle that the others can form, if there is one.

@@ -114,7 +114,7 @@ const least_effort = Effort {
   annealing_steps: 0,
 }
 
-test "even with the least effort, those left over can't form a circle" (
+test "even with the least effort, those left over can't form a circle, and are told why" (
   seed: Int,
   count: Count,
   wishes_each: Count,
@@ -125,6 +125,13 @@ test "even with the least effort, those left over can't form a circle" (
   moved = outcome.plan.swaps.flat_map(movers)
   expect model.circles(households, 4).all(members => members.any(member => moved.has(member)))
   expect outcome.is_best == moved.is_empty()
+
+  in_circles = model.circles(households, 4).flat_map(members => members)
+  expect (moved + outcome.waiting.map(each => each.household)).sorted()
+    == List.filled_by(count, index => Size(index))
+  for each in outcome.waiting {
+    expect (each.reason == :not_chosen) == in_circles.has(each.household)
+  }
 }
 
 test "a plan that's chosen from a sample isn't called the best" {
@@ -140,4 +147,17 @@ test "allowing longer circles never gives a worse plan" (seed: Int, max_size: Li
   shorter = propose(listed, day(0), max_size - 1, least_effort).plan.swaps.map(movers)
   longer = propose(listed, day(0), max_size, least_effort).plan.swaps.map(movers)
   expect model.merit(households, longer) >= model.merit(households, shorter)
+}
+
+test "everybody who stays is told why, the longest wait first" {
+  var households = wishing([[1, 2], [0], [0], [0], [], [0]])
+  households[5].can_move = [window(-9, -1)]
+  households[4].waiting_since = day(-1)
+  waiting = propose(Exchange(households), day(0), 4).waiting
+  expect waiting == [
+    Waiting { household: 4, reason: :no_usable_wish },
+    Waiting { household: 2, reason: :not_chosen },
+    Waiting { household: 3, reason: :no_circle },
+    Waiting { household: 5, reason: :no_moving_day },
+  ]
 }

@@ -4,14 +4,23 @@ import unicode
 import ./exchange { Household }
 import ./plan { Move, Swap }
 import ./planner { Outcome }
+import ./waiting { Reason }
 
-pub data Report { households: Size, moving: Size, is_best: Bool, circles: List<CircleEntry> }
+pub data Report {
+  households: Size,
+  moving: Size,
+  is_best: Bool,
+  circles: List<CircleEntry>,
+  waiting: List<WaitingEntry>,
+}
 
 pub data CircleEntry { date: Date, moves: List<MoveEntry>, fallbacks: List<FallbackEntry> }
 pub data FallbackEntry { without: Text, moves: List<MoveEntry> }
 
 // `choice` is 1 for the household's first wish.
 pub data MoveEntry { household: Text, from: Text, to: Text, choice: Size }
+
+pub data WaitingEntry { household: Text, since: Date, reason: Reason }
 
 pub fn Report.new(outcome: Outcome) -> Report {
   households = outcome.plan.exchange.households[..]
@@ -20,6 +29,10 @@ pub fn Report.new(outcome: Outcome) -> Report {
     moving: outcome.plan.swaps.sum(swap => swap.moves.size),
     is_best: outcome.is_best,
     circles: outcome.plan.swaps.map(swap => circle_entry(swap, households)),
+    waiting: outcome.waiting.map(each => {
+      household = households[each.household]
+      WaitingEntry { household: household.id, since: household.waiting_since, reason: each.reason }
+    }),
   }
 }
 
@@ -61,6 +74,8 @@ pub fn Report.to_text(self) -> Text {
     text.add(fallbacks_text(circle))
   }
 
+  if not @waiting.is_empty() { text.add("\nStill waiting\n{waiting_table(@waiting)}") }
+
   text
 }
 
@@ -83,6 +98,14 @@ fn fallbacks_text(circle: CircleEntry) -> Text {
 fn moves_table(moves: [MoveEntry], indent: Str) -> Text {
   rows: List<List<Text>> = moves.map(move => {
     ["{indent}{move.household}", move.from, "-> {move.to}", "(choice {move.choice})"]
+  })
+
+  unicode.format_table(rows, [])
+}
+
+fn waiting_table(waiting: [WaitingEntry]) -> Text {
+  rows: List<List<Text>> = waiting.map(entry => {
+    ["  {entry.household}", "since {entry.since}", "{entry.reason.message}"]
   })
 
   unicode.format_table(rows, [])

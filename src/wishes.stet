@@ -35,3 +35,7 @@ pub fn WishGraph.new(exchange: Exchange, earliest: Date) -> WishGraph {
 
   WishGraph { days, wishes, wished_by }
 }
+
+pub fn WishGraph.everybody(self) -> List<Size> {
+  List.filled_by(@wishes.size, index => Size(index))
+}
