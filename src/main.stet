@@ -14,6 +14,7 @@ data Options {
   file: cli.File?,             // the households, as JSON (default: standard input)
   earliest: Date?,             // the first day on which anyone may move (default: tomorrow)
   max_circle: CircleSize = 4,  // the most households in a circle
+  json: Bool,                  // print JSON instead of text
 }
 
 Options is cli.Cli {
@@ -29,7 +30,8 @@ fn run(options: Options) -> Text {
   earliest = options.earliest else tomorrow()
   reader = io.reader_or_stdin(options.file?.path())
   listed = exchange.parse(reader.read_all())
-  Report(planner.propose(listed, earliest, options.max_circle)).to_text()
+  proposals = Report(planner.propose(listed, earliest, options.max_circle))
+  if options.json { proposals.to_json() } else { proposals.to_text() }
 }
 
 // Prints the message on standard error, with any control characters escaped, and returns the code.

@@ -1,4 +1,5 @@
 // These tests run the real main on a simulated machine.
+import json
 import server/scenarios { CommandResult, run_command, start_command }
 
 const riverside: [u8] = embed "../examples/riverside.json"
@@ -34,6 +35,36 @@ test "it prints the proposals for a file or standard input" with scenarios {
     expected = CommandResult { stdout: riverside_text }
     expect run_command("in --earliest 2027-03-01") == expected
     expect run_command("--earliest 2027-03-01", input: riverside) == expected
+  })
+}
+
+const riverside_json = """
+  \{"households": 5, "moving": 4, "is_best": true,
+   "circles": [\{
+     "date": "2027-04-01",
+     "moves": [
+       \{"household": "Abbott", "from": "2 Alder Row", "to": "9 Birch Lane", "choice": 1},
+       \{"household": "Bello", "from": "9 Birch Lane", "to": "5 Cedar Court", "choice": 1},
+       \{"household": "Chen", "from": "5 Cedar Court", "to": "1 Dock Street", "choice": 1},
+       \{"household": "Dunn", "from": "1 Dock Street", "to": "2 Alder Row", "choice": 2}],
+     "fallbacks": [\{"without": "Dunn", "moves": [
+       \{"household": "Abbott", "from": "2 Alder Row", "to": "9 Birch Lane", "choice": 1},
+       \{"household": "Bello", "from": "9 Birch Lane", "to": "5 Cedar Court", "choice": 1},
+       \{"household": "Chen", "from": "5 Cedar Court", "to": "2 Alder Row", "choice": 2}]}]}],
+   "waiting": [\{"household": "Evans", "since": "2026-08-14", "reason": "no_usable_wish"}]}
+  """
+
+test "--json prints the same proposals as JSON" with scenarios {
+  with_tool(() => {
+    printed = run_command("in --earliest 2027-03-01 --json").stdout
+    expect json.decode<json.Tree>(printed) == json.decode<json.Tree>(riverside_json)
+  })
+}
+
+test "an empty exchange has an empty plan" with scenarios {
+  with_tool(() => {
+    expect run_command("", input: `{"households": []}`).stdout
+      == "0 of 0 households can move, in 0 circles.\nThis is the best possible plan.\n"
   })
 }
 

@@ -1,4 +1,5 @@
-// An outcome in terms of the ids that people know, and as text.
+// An outcome in terms of the ids that people know, as text or JSON.
+import json { Json }
 import time { Date }
 import unicode
 import ./exchange { Household }
@@ -21,6 +22,8 @@ pub data FallbackEntry { without: Text, moves: List<MoveEntry> }
 pub data MoveEntry { household: Text, from: Text, to: Text, choice: Size }
 
 pub data WaitingEntry { household: Text, since: Date, reason: Reason }
+
+Report is Json
 
 pub fn Report.new(outcome: Outcome) -> Report {
   households = outcome.plan.exchange.households[..]
@@ -55,6 +58,8 @@ fn move_entry(move: Move, households: [Household]) -> MoveEntry {
   position = mover.wishes.find(to) else panic("a plan grants only wishes")
   MoveEntry { household: mover.id, from: mover.home.id, to, choice: position + 1 }
 }
+
+pub fn Report.to_json(self) -> Text { json.pretty(json.encode(self)) + "\n" }
 
 pub fn Report.to_text(self) -> Text {
   households = @households.with_noun("household", "households")
