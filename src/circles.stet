@@ -35,6 +35,8 @@ pub type Finder {
   is_open: List<Bool>,  // Whether the household may be in the circles that are being looked for.
   distances: List<Distance>,
   measured: List<Size> = [],  // The households whose distances have to be reset.
+  // For a household and a number of moves, the days on which it's known that it can't return.
+  dead_days: Map<(Size, Int), Days> = Map(),
   path: List<Size> = [],
   found: List<Circle> = [],
   rng: random.Rng,
@@ -140,8 +142,13 @@ fn Finder.try_wishes(edit self, mover: Size, days: Days, rank_total: Int, goal: 
   for turn in 0..wishes.size {
     if @found.size == goal.max_found { return }
     Wish { tenant, rank } = wishes[(skipped + turn) % wishes.size]
-    if @can_return(tenant, goal.max_size - @path.size) and not @path.has(tenant) {
-      @extend_path(tenant, days.shared_with(graph.days[tenant]), rank_total + rank, goal)
+    moves = goal.max_size - @path.size
+    if not @can_return(tenant, moves) or @path.has(tenant) { continue }
+
+    // Near the end of a circle, it's quicker to try the last moves than to look ahead.
+    shared = days.shared_with(graph.days[tenant])
+    if moves <= 2 or @can_return_on(tenant, moves, shared) {
+      @extend_path(tenant, shared, rank_total + rank, goal)
     }
   }
 }
@@ -155,6 +162,7 @@ fn Finder.measure_distances_to(edit self, start: Size) {
   for household in @measured { @distances[household] = Distance {} }
 
   @measured = [start]
+  @dead_days = Map()
   @distances[start].at_most = 0
   var next = 0
   while @measured.get(next) is some(tenant) and @distances[tenant].at_most < @backward_moves() {
@@ -188,5 +196,24 @@ fn Finder.can_return(edit self, household: Size, moves: Int) -> Bool {
   }
 
   @distances[household].more_than = moves
+  false
+}
+
+// The same, if all those moves have to be on one of `days`, which suit `household`. Without this,
+// a way back that's closed only by dates would be tried again for every path that leads to it.
+fn Finder.can_return_on(edit self, household: Size, moves: Int, days: Days) -> Bool {
+  if days.is_empty() { return false }
+  if @distances[household].closing_rank is not none { return true }
+  if @dead_days.get((household, moves)) is some(dead) and dead.covers(days) { return false }
+
+  graph = @graph
+  for wish in graph.wishes[household] {
+    if not @can_return(wish.tenant, moves - 1) { continue }
+    if @can_return_on(wish.tenant, moves - 1, days.shared_with(graph.days[wish.tenant])) {
+      return true
+    }
+  }
+
+  @dead_days.get_or_insert((household, moves), days).add(days)
   false
 }

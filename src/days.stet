@@ -24,6 +24,15 @@ pub fn Days.first(self) -> Date? { @windows.first()?.first }
 
 pub fn Days.is_empty(self) -> Bool { @windows.is_empty() }
 
+// It may say no if a window of `other` is covered only by two adjacent windows together.
+pub fn Days.covers(self, other: Days) -> Bool { @shared_with(other) == other }
+
+pub fn Days.add(edit self, other: Days) {
+  windows = @windows + other.windows
+  earliest = windows.map(window => window.first).min() else return
+  self = Days(windows, earliest)
+}
+
 pub fn Days.shared_with(self, other: Days) -> Days {
   var windows = List<Window>(), here = 0, there = 0
   while here < @windows.size and there < other.windows.size {

@@ -30,3 +30,16 @@ test "windows that touch share one day, and neighbors share none" {
   expect early.shared_with(Days([window(5, 9)], day(0))).first() == day(5)
   expect early.shared_with(Days([window(6, 9)], day(0))).is_empty()
 }
+
+test "added days are covered, and no others become so" (
+  ours: List<(Offset, Length)>,
+  theirs: List<(Offset, Length)>,
+  offset: Offset,
+) {
+  added = Days(windows_of(theirs), day(0))
+  var both = Days(windows_of(ours), day(0))
+  both.add(added)
+  expect both.covers(added)
+  expect both.covers(Days([window(offset, offset)], day(0)))
+    == covers(windows_of(ours + theirs), day(offset))
+}

@@ -59,6 +59,21 @@ def everybody_wants_everything(count):
     return [household(number, range(count)) for number in range(count)]
 
 
+def ladder():
+    """Everybody wants a home one rung up. The only household that would move down can't do so on a
+    day that suits the second rung, so billions of paths fail at their last step."""
+    households = []
+    for number in range(1000):
+        rung = number // 200
+        above = rng.sample(range(200 * rung + 200, 200 * rung + 400), 60) if rung < 4 else [1000]
+        households.append(household(number, above))
+        if rung == 1:
+            households[-1]["can_move"] = [{"first": day(0), "last": day(9)}]
+    households.append(household(1000, range(200)))
+    households[-1]["can_move"] = [{"first": day(20), "last": day(30)}]
+    return households
+
+
 def may_move(mover, home):
     return (
         home["id"] in mover["wishes"]
@@ -68,10 +83,10 @@ def may_move(mover, home):
     )
 
 
-def check_moves(moves, date, by_id):
+def check_moves(moves, date, by_id, max_circle):
     """Checks one circle or fallback, and returns its members."""
     members = [by_id[move["household"]] for move in moves]
-    assert 2 <= len(members) == len({member["id"] for member in members}) <= 4, moves
+    assert 2 <= len(members) == len({member["id"] for member in members}) <= max_circle, moves
     assert date >= day(0), date
     for move, mover, tenant in zip(moves, members, members[1:] + members[:1]):
         assert (move["from"], move["to"]) == (mover["home"]["id"], tenant["home"]["id"]), move
@@ -91,9 +106,9 @@ def largest_circle(members):
     return max(sizes, default=0)
 
 
-def check(name, households, least_share):
+def check(name, households, least_share, max_circle=4):
     printed = subprocess.run(
-        [os.environ["PROGRAM"], "--json", "--earliest", day(0)],
+        [os.environ["PROGRAM"], "--json", "--earliest", day(0), f"--max-circle={max_circle}"],
         input=json.dumps({"households": households}).encode(),
         stdout=subprocess.PIPE,
         check=True,
@@ -102,7 +117,7 @@ def check(name, households, least_share):
     by_id = {each["id"]: each for each in households}
     moving = []
     for circle in report["circles"]:
-        members = check_moves(circle["moves"], circle["date"], by_id)
+        members = check_moves(circle["moves"], circle["date"], by_id, max_circle)
         moving += [member["id"] for member in members]
         fallbacks = {each["without"]: each["moves"] for each in circle["fallbacks"]}
         for member in members:
@@ -110,7 +125,8 @@ def check(name, households, least_share):
             moves = fallbacks.pop(member["id"], [])
             assert len(moves) == largest_circle(others), circle
             if moves:
-                assert all(each in others for each in check_moves(moves, circle["date"], by_id))
+                remaining = check_moves(moves, circle["date"], by_id, max_circle)
+                assert all(each in others for each in remaining), circle
         assert not fallbacks, circle
 
     waiting = [each["household"] for each in report["waiting"]]
@@ -122,3 +138,4 @@ def check(name, households, least_share):
 check("towns", towns(int(sys.argv[1]) if sys.argv[1:] else 10_000), 0.95)
 check("planted", planted(2000), 1)
 check("dense", everybody_wants_everything(101), 1)
+check("ladder", ladder(), 0, max_circle=6)
