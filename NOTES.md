@@ -16,3 +16,11 @@
 7. A plan that's called the best possible is: none moves more households, or as many who have waited longer.
 
 ## Other rules
+- A circle moves on the first day that all of its members share. Its fallbacks keep that day.
+- If several fallbacks are possible, the one offered is the best by the same order as plans. It covers one withdrawal, and is a single circle.
+- The whole input is refused for an unknown field, an id that's listed twice, or a wish that's repeated, for one's own home or for a home that isn't listed. So to take a household off the exchange without editing others' wishes, empty its `can_move`.
+- A wish that the household doesn't qualify for isn't a mistake. It's skipped, and later wishes keep their ranks.
+- Ids and the names of papers are compared exactly, including case and spaces.
+- A `waiting_since` in the future is accepted, and counts as the shortest wait.
+- The same input and options, including the earliest day, always give the same plan. Reordering the households may give another.
+- Circles are listed by moving day, and those still waiting by longest wait. In JSON, the reason for waiting is `no_moving_day`, `no_usable_wish`, `no_circle` or `not_chosen`.
