@@ -64,9 +64,9 @@ A household that leaves out a field doesn't meet a condition on it.
 
 Plans are compared by the number of households that move, then by the total days that those have waited, then by the ranks of the wishes granted, and last by having shorter circles. Each only breaks ties in those before it.
 
-Households that compete for circles form a group. Groups of up to about 20 are usually solved exactly, and sparse ones of up to 64. Larger ones are searched by simulated annealing, on a sample of the circles if there are millions, and ranks have little effect there. The output says whether the plan is the best possible or only the best found. On generated exchanges of 500 to 2,000 households, the best found moved 93% or more of the most that any plan could.
+Households that compete for circles form a group. Groups of up to about 20 are usually solved exactly, and sparse ones of up to 64. Larger ones are searched by simulated annealing, on a sample of the circles if there are millions, and ranks have little effect there. The output says whether the plan is the best possible or only the best found. On four generated exchanges of 500 to 2,000 households, the best found moved 93% or more of the most that any plan could.
 
-With 20 wishes each, 10,000 households take about 15 seconds, and 100,000 take about 40 seconds and 700 MB. Circles of 6 take several times as long.
+With 20 wishes each, 10,000 households take about 15 seconds, and 100,000 take about 30 seconds and 700 MB. Circles of 6 take several times as long.
 
 ## What's proved, and what's tested
 
