@@ -61,6 +61,28 @@ test "--json prints the same proposals as JSON" with scenarios {
   })
 }
 
+// Seventy households in a ring, each of which can swap with either neighbor. That's too large a
+// group to solve exactly.
+fn ring() -> Text {
+  households = List.filled_by(70, at => """
+    \{"id": "h{at}", "people": 1, "waiting_since": "2026-01-01",
+     "home": \{"id": "home{at}", "max_people": 1},
+     "wishes": ["home{(at + 1) % 70}", "home{(at + 69) % 70}"],
+     "can_move": [\{"first": "2027-03-01", "last": "2027-03-31"}]}
+    """)
+  "\{\"households\": [{households.join(",")}]}"
+}
+
+test "a plan that's only the best found says so, as text and as JSON" with scenarios {
+  with_tool(() => {
+    text = run_command("--earliest 2027-03-01", input: ring()).stdout
+    expect text.lines()[1] == "This is the best plan found. There were too many to try them all."
+    expect not text.contains("best possible")
+    expect run_command("--earliest 2027-03-01 --json", input: ring()).stdout
+      .contains(`"is_best": false`)
+  })
+}
+
 test "an empty exchange has an empty plan" with scenarios {
   with_tool(() => {
     expect run_command("", input: `{"households": []}`).stdout

@@ -1,0 +1,64 @@
+import ./exchange { Exchange }
+import ./planner
+import ./samples { day, window }
+
+// h0 and h1 swap, and each of the others stays for a different reason.
+fn report_with_every_reason() -> Report {
+  var households = samples.wishing([[1, 2], [0], [0], [0], [], [0]])
+  households[5].can_move = [window(-9, -1)]
+  Report(planner.propose(Exchange(households), day(0), 4))
+}
+
+const text_with_every_reason = """
+  2 of 6 households can move, in 1 circle.
+  This is the best possible plan.
+
+  Circle 1, moving on 2027-03-01
+    h0  home0  -> home1  (choice 1)
+    h1  home1  -> home0  (choice 1)
+    No fallback if anyone withdraws.
+
+  Still waiting
+    h2  since 2027-03-01  could move only in circles whose other members are needed elsewhere
+    h3  since 2027-03-01  is in no possible circle
+    h4  since 2027-03-01  has no wish that it qualifies for and shares a moving day with
+    h5  since 2027-03-01  has no moving day left
+
+  """
+
+test "each reason for waiting has its own words" {
+  expect report_with_every_reason().to_text() == text_with_every_reason
+}
+
+test "each reason for waiting has its own name in JSON" {
+  lines = report_with_every_reason().to_json().lines().map(line => "{line.trim()}")
+  expect lines.filter(line => line.starts_with(`"reason"`)) == [
+    `"reason": "not_chosen"`,
+    `"reason": "no_circle"`,
+    `"reason": "no_usable_wish"`,
+    `"reason": "no_moving_day"`,
+  ]
+}
+
+test "where every member has a fallback, each is printed and none is denied" {
+  listed = Exchange(samples.wishing([[1, 2], [2, 0], [0, 1]]))
+  expect Report(planner.propose(listed, day(0), 4)).to_text() == """
+    3 of 3 households can move, in 1 circle.
+    This is the best possible plan.
+
+    Circle 1, moving on 2027-03-01
+      h0  home0  -> home1  (choice 1)
+      h1  home1  -> home2  (choice 1)
+      h2  home2  -> home0  (choice 1)
+      If h0 withdraws:
+        h1  home1  -> home2  (choice 1)
+        h2  home2  -> home1  (choice 2)
+      If h1 withdraws:
+        h0  home0  -> home2  (choice 2)
+        h2  home2  -> home0  (choice 1)
+      If h2 withdraws:
+        h0  home0  -> home1  (choice 1)
+        h1  home1  -> home0  (choice 2)
+
+    """
+}
