@@ -1,12 +1,22 @@
 // A slow and obvious version of the spec, for small exchanges from `samples`. It calls none of the
-// program's code. Of the landlords' conditions it knows only `max_people`, as the samples do.
+// program's code.
 import time { Date }
-import ./exchange { Household }
+import ./exchange { Home, Household }
 import ./samples { day }
+
+fn is_refused(mover: Household, home: Home) -> Bool {
+  mover.people < home.min_people
+    or mover.people > home.max_people
+    or (home.min_income is some(least) and (mover.income else -1) < least)
+    or (home.max_income is some(most) and (mover.income else most + 1) > most)
+    or (home.min_age is some(least) and (mover.oldest_age else -1) < least)
+    or (home.no_pets and (mover.has_pets else true))
+    or home.needs_papers.any(paper => not mover.papers.has(paper))
+}
 
 // Returns the rank of the mover's wish for the tenant's home, if it may move there.
 fn rank(mover: Household, tenant: Household) -> Int? {
-  if mover.people > tenant.home.max_people { return none }
+  if is_refused(mover, tenant.home) { return none }
   (try mover.wishes.find(tenant.home.id)) + 1
 }
 
@@ -26,7 +36,8 @@ pub fn moving_day(households: [Household], members: [Size]) -> Date? {
   })
 }
 
-// Tries every order of every few households. Each circle begins with its lowest member.
+// Tries every order of every few households in which each may move into the next one's home. Each
+// circle begins with its lowest member.
 pub fn circles(households: [Household], max_size: Int) -> List<List<Size>> {
   var orders = List<List<Size>>(), next = 0
   for first in 0..households.size { orders.push([first]) }
@@ -35,8 +46,11 @@ pub fn circles(households: [Household], max_size: Int) -> List<List<Size>> {
     order = copy orders[next]
     next += 1
     if order.size == max_size { continue }
+    last = households[order[order.size - 1]]
     for other in order[0] + 1..households.size {
-      if not order.has(other) { orders.push(order + [other]) }
+      if not order.has(other) and rank(last, households[other]) is not none {
+        orders.push(order + [other])
+      }
     }
   }
 
@@ -62,4 +76,17 @@ pub fn best_merit(households: [Household], max_size: Int) -> (Int, Int, Int, Int
   }
 
   plans.map(plan => merit(households, plan)).max() else panic("the empty plan is always there")
+}
+
+// Why a household stays, as the JSON names it. `possible` are all the circles on the exchange.
+pub fn reason(households: [Household], possible: [List<Size>], household: Size) -> Text {
+  if moving_day(households, [household]) is none { return "no_moving_day" }
+
+  has_usable_wish = List.filled_by(households.size, other => Size(other)).any(other => {
+    rank(households[household], households[other]) is not none
+      and moving_day(households, [household, other]) is not none
+  })
+
+  if not has_usable_wish { return "no_usable_wish" }
+  if possible.any(members => members.has(household)) { "not_chosen" } else { "no_circle" }
 }

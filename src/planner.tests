@@ -83,6 +83,16 @@ test "a fallback favors those who have waited longest" {
   expect fallback.moves.map(move => Int(move.mover)) == expected
 }
 
+test "between equal waits, a fallback grants the better wishes" {
+  // Without h3, h1 can swap with either of its neighbors, and gets its first choice.
+  (wishes, expected) = each(([0, 2], [0, 1]), ([2, 0], [1, 2]))
+  listed = Exchange(wishing([[1], wishes, [1, 3], [0]]))
+  swaps = propose(listed, day(0), 4).plan.swaps
+  expect swaps.map(movers) == [[0, 1, 2, 3]]
+  fallback = try swaps[0].fallbacks.first_where(each => each.without == 3)
+  expect fallback.moves.map(move => Int(move.mover)) == expected
+}
+
 test "a small exchange gets the best of all possible plans" (
   seed: Int,
   count: Count,
@@ -160,4 +170,73 @@ test "everybody who stays is told why, the longest wait first" {
     Waiting { household: 3, reason: :no_circle },
     Waiting { household: 5, reason: :no_moving_day },
   ]
+}
+
+// Compares everything in an outcome with the model.
+fn expect_right(outcome: Outcome, households: [Household], max_size: CircleSize) {
+  possible = model.circles(households, max_size)
+  chosen = outcome.plan.swaps.map(movers)
+  moved = chosen.flat_map(members => members)
+  expect possible.all(members => members.any(member => moved.has(member)))
+  if outcome.is_best {
+    expect model.merit(households, chosen) == model.best_merit(households, max_size)
+  }
+
+  for swap in outcome.plan.swaps {
+    expect possible.any(members => is_same_circle(members, movers(swap)))
+    expect swap.date == model.moving_day(households, movers(swap))
+    expect_best_fallbacks(swap, households, possible)
+  }
+
+  staying =
+    List.filled_by(households.size, index => Size(index)).filter(each => not moved.has(each))
+  expect outcome.waiting.map(each => (each.household, "{each.reason.name}"))
+    == staying
+      .sorted_by(each => households[each].waiting_since)
+      .map(each => (each, model.reason(households, possible, each)))
+}
+
+fn is_same_circle(one: [Size], other: [Size]) -> Bool {
+  start = other.find(one[0]) else return false
+  one == other[start..] + other[..start]
+}
+
+fn expect_best_fallbacks(swap: Swap, households: [Household], possible: [List<Size>]) {
+  for without in movers(swap) {
+    others = movers(swap).filter(member => member != without)
+    inner = possible.filter(members => members.all(member => others.has(member)))
+    offered = swap.fallbacks.filter(each => each.without == without)
+    expect offered.size == min(inner.size, 1)
+    for fallback in offered {
+      expect model.merit(households, [fallback.moves.map(move => move.mover)])
+        == inner.map(members => model.merit(households, [members])).max()
+    }
+  }
+}
+
+test "with every kind of condition, the circles, fallbacks and reasons are the model's" (
+  seed: Int,
+  count: Count,
+  wishes_each: Count,
+  max_size: CircleSize,
+) {
+  households = samples.with_conditions(samples.random_households(seed, count, wishes_each), seed)
+  listed = Exchange(households)
+  outcome = propose(listed, day(0), max_size)
+  expect outcome.is_best
+  expect_right(outcome, households, max_size)
+  expect_right(propose(listed, day(0), max_size, least_effort), households, max_size)
+}
+
+// Generated inputs lean toward exchanges that are too small to have a choice of fallbacks.
+test "busy exchanges get the model's circles, fallbacks and reasons" {
+  seed = each(0..200)
+  max_size = 3 + seed % 4
+  drawn = samples.random_households(seed, 8, 6)
+  for households in [drawn, samples.with_conditions(drawn, seed)] {
+    listed = Exchange(households)
+    outcome = propose(listed, day(0), max_size)
+    expect outcome.is_best
+    expect_right(outcome, households, max_size)
+  }
 }

@@ -7,6 +7,8 @@ import ./groups { Group, split }
 import ./score { Score }
 import ./wishes { WishGraph }
 
+const papers: List<Text> = ["permit", "no-arrears"]
+
 // Returns the date that's `offset` days after 1 March 2027.
 pub fn day(offset: Int) -> Date {
   Date.of(2027, 3, 1)?.plus_days(offset) else panic("tests use dates near 2027")
@@ -46,6 +48,28 @@ pub fn random_households(seed: Int, count: Size, wishes_each: Size) -> List<Hous
     })
 
     households.push(drawn)
+  }
+
+  households
+}
+
+// Gives some of the homes each kind of condition. The households' facts are drawn from at and next
+// to the limits, and some aren't stated.
+pub fn with_conditions(take households: List<Household>, seed: Int) -> List<Household> {
+  var rng = random.new(~seed)
+  for edit household in households {
+    if rng.below(6) > 0 { household.income = 99 + rng.below(4) }
+    if rng.below(6) > 0 { household.oldest_age = 54 + rng.below(3) }
+    if rng.below(6) > 0 { household.has_pets = rng.below(3) == 0 }
+    household.papers = papers.filter(_ => rng.below(4) > 0)
+
+    edit home = household.home
+    if rng.below(6) == 0 { home.min_people = 2 }
+    if rng.below(6) == 0 { home.min_income = 100 }
+    if rng.below(6) == 0 { home.max_income = 101 }
+    if rng.below(6) == 0 { home.min_age = 55 }
+    home.no_pets = rng.below(6) == 0
+    home.needs_papers = papers.filter(_ => rng.below(6) == 0)
   }
 
   households
