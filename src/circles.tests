@@ -30,6 +30,30 @@ test "a wish that the landlord refuses breaks the circle" {
   expect find(households, 3).is_empty()
 }
 
+test "a dead end on the way to one household isn't one on the way to the next" {
+  // From h2, only dates close the way back to h0. On the same day, the way to h1 is open.
+  var households = wishing([[2], [2], [3, 4], [0], [1]])
+  households[0].can_move = [window(1, 1), window(3, 3)]
+  households[1].can_move = [window(1, 1)]
+  households[2].can_move = [window(1, 2)]
+  households[3].can_move = [window(2, 3)]
+  expect find(households, 4).map(circle => circle.members) == [[1, 2, 4]]
+}
+
+// The search only skips work where the ways back are long, which they seldom are among seven.
+test "among 30 households with few wishes, it finds the same circles as the model" {
+  seed = each(0..150)
+  max_size = 4 + seed % 3
+  households = samples.random_households(seed, 30, 3 + seed % 4)
+  possible = model.circles(households, max_size)
+  expect find(households, max_size).map(circle => circle.members).sorted() == possible.sorted()
+
+  graph = WishGraph(Exchange(households), day(0))
+  var finder = Finder(graph, max_size)
+  expect finder.those_in_any_circle(graph.everybody())
+    == graph.everybody().filter(household => possible.any(members => members.has(household)))
+}
+
 test "it finds the same circles as trying every order" (
   seed: Int,
   count: Count,

@@ -228,6 +228,27 @@ test "with every kind of condition, the circles, fallbacks and reasons are the m
   expect_right(propose(listed, day(0), max_size, least_effort), households, max_size)
 }
 
+// Sampling, annealing and falling back on shorter circles all need a group of some size.
+test "with little effort on 20 households, nobody is overlooked and no plan is called the best" {
+  seed = each(0..120)
+  max_size = 3 + seed % 4
+  households = samples.random_households(seed, 20, 6)
+  listed = Exchange(households)
+  effort = if seed % 3 == 0 { least_effort } else { Effort { exact_steps: 0, annealing_steps: 0 } }
+  outcome = propose(listed, day(0), max_size, effort)
+  expect outcome.is_best == outcome.plan.swaps.is_empty()
+  expect_right(outcome, households, max_size)
+}
+
+test "the best plan of shorter circles isn't called the best when longer ones are allowed" {
+  // The circles of four are too many to list, and a sample of them can do worse than the swaps.
+  seed = each(0..60)
+  households = samples.random_households(seed, 8, 7)
+  listed = Exchange(households)
+  outcome = propose(listed, day(0), 4, Effort { listed_circles: 40, sampled_circles: 1 })
+  expect_right(outcome, households, 4)
+}
+
 // Generated inputs lean toward exchanges that are too small to have a choice of fallbacks.
 test "busy exchanges get the model's circles, fallbacks and reasons" {
   seed = each(0..200)

@@ -40,6 +40,15 @@ test "each reason for waiting has its own name in JSON" {
   ]
 }
 
+test "a choice is the wish's place in the list, counting wishes that were skipped" {
+  var households = samples.wishing([[1, 2, 3], [0], [], [0]])
+  households[1].home.no_pets = true
+  listed = Exchange(households)
+  report = Report(planner.propose(listed, day(0), 4))
+  expect report.circles[0].moves[0]
+    == MoveEntry { household: "h0", from: "home0", to: "home3", choice: 3 }
+}
+
 test "where every member has a fallback, each is printed and none is denied" {
   listed = Exchange(samples.wishing([[1, 2], [2, 0], [0, 1]]))
   expect Report(planner.propose(listed, day(0), 4)).to_text() == """
