@@ -1,9 +1,13 @@
 #!/usr/bin/env python3
 """Runs the built program, $PROGRAM, on large generated exchanges, and checks the printed plans
 against the rules. It shares no code with the program. An argument sets the size of the first one."""
+import collections
 import datetime
+import functools
 import itertools
 import json
+import math
+import operator
 import os
 import random
 import subprocess
@@ -11,6 +15,7 @@ import sys
 
 EARLIEST = datetime.date(2027, 3, 1)
 TOWN_SIZE = 500
+PAPERS = ["permit", "no-arrears"]
 rng = random.Random(1)
 
 
@@ -47,6 +52,41 @@ def towns(count):
     return households
 
 
+def strict_towns(count):
+    """The same, with every kind of condition, unstated facts, and scattered or past days."""
+    households = towns(count)
+    for each in households:
+        each["oldest_age"] = rng.choice([30, 54, 55, 70])
+        each["income"] = rng.choice([29_999, 30_000, 60_000, 60_001])
+        each["papers"] = [paper for paper in PAPERS if rng.random() < 0.8]
+        for fact in ["oldest_age", "income", "has_pets", "papers"]:
+            if rng.random() < 0.1:
+                del each[fact]
+        for condition, limit in [("min_people", 2), ("max_income", 60_000), ("min_age", 55)]:
+            if rng.random() < 0.2:
+                each["home"][condition] = limit
+        each["home"]["needs_papers"] = [paper for paper in PAPERS if rng.random() < 0.2]
+        each["can_move"] = [
+            {"first": day(first), "last": day(first + rng.randrange(25))}
+            for first in [rng.randrange(-30, 50) for _ in range(3)]
+        ]
+    return households
+
+
+def scarce(homes):
+    """Twice as many households as there are scarce homes would swap with their tenants. Half of
+    them have waited far longer than anyone else, and there's a way for all of that half to move."""
+    wishes = [[] for _ in range(3 * homes)]
+    for applicant in range(homes, 3 * homes):
+        for tenant in [applicant % homes, *rng.sample(range(homes), 2)]:
+            wishes[applicant].append(tenant)
+            wishes[tenant].append(applicant)
+    households = [household(number, each) for number, each in enumerate(wishes)]
+    for each in households[2 * homes :]:
+        each["waiting_since"] = day(-5000 - rng.randrange(100))
+    return households
+
+
 def planted(count):
     """Everybody could move, in circles of four that are hidden among other wishes."""
     return [
@@ -77,10 +117,77 @@ def ladder():
 def may_move(mover, home):
     return (
         home["id"] in mover["wishes"]
-        and mover["people"] <= home["max_people"]
-        and mover.get("income", 0) >= home.get("min_income", 0)
-        and not (home.get("no_pets") and mover["has_pets"])
+        and home.get("min_people", 1) <= mover["people"] <= home["max_people"]
+        and mover.get("income", -1) >= home.get("min_income", -1)
+        and mover.get("income", math.inf) <= home.get("max_income", math.inf)
+        and mover.get("oldest_age", -1) >= home.get("min_age", -1)
+        and not (home.get("no_pets") and mover.get("has_pets", True))
+        and set(home.get("needs_papers", [])) <= set(mover.get("papers", []))
     )
+
+
+def offset(date):
+    return (datetime.date.fromisoformat(date) - EARLIEST).days
+
+
+def free_days(household):
+    """A mask with a bit for each day, from the earliest on, on which the household can move."""
+    mask = 0
+    for each in household["can_move"]:
+        for at in range(max(offset(each["first"]), 0), offset(each["last"]) + 1):
+            mask |= 1 << at
+    return mask
+
+
+def usable_wishes(households):
+    """For each household, the tenants whose homes it may take, and the days that suit both."""
+    tenants = {each["home"]["id"]: each for each in households}
+    days = {each["id"]: free_days(each) for each in households}
+    return {
+        mover["id"]: [
+            (tenant["id"], shared)
+            for tenant in map(tenants.get, mover["wishes"])
+            if may_move(mover, tenant["home"])
+            and (shared := days[mover["id"]] & days[tenant["id"]])
+        ]
+        for mover in households
+    }
+
+
+def is_in_circle(start, wishes, among, max_circle):
+    """Spreads out a move at a time, keeping the days on which each household can be reached. The
+    shortest way back on any day passes nobody twice, so it's a circle."""
+    reached = {start: -1}
+    for _ in range(max_circle):
+        further = {}
+        for mover, days in reached.items():
+            for tenant, shared in wishes[mover]:
+                if days & shared and tenant in among:
+                    further[tenant] = further.get(tenant, 0) | days & shared
+        if start in further:
+            return True
+        reached = further
+    return False
+
+
+def check_waiting(entries, by_id, max_circle):
+    """Checks the order and the reasons, and that those who wait can't form a circle."""
+    wishes = usable_wishes(by_id.values())
+    waiting = {entry["household"] for entry in entries}
+    dates = [entry["since"] for entry in entries]
+    assert dates == sorted(dates), "the longest wait comes first"
+    for entry in entries:
+        name = entry["household"]
+        if not free_days(by_id[name]):
+            reason = "no_moving_day"
+        elif not wishes[name]:
+            reason = "no_usable_wish"
+        elif not is_in_circle(name, wishes, by_id, max_circle):
+            reason = "no_circle"
+        else:
+            reason = "not_chosen"
+            assert not is_in_circle(name, wishes, waiting, max_circle), f"{name} was overlooked"
+        assert (entry["reason"], entry["since"]) == (reason, by_id[name]["waiting_since"]), entry
 
 
 def check_moves(moves, date, by_id, max_circle):
@@ -96,17 +203,26 @@ def check_moves(moves, date, by_id, max_circle):
     return members
 
 
-def largest_circle(members):
-    sizes = [
-        size
+def merit(circle):
+    """Circles compare by households, then days waited, and then low ranks."""
+    waited = sum(-offset(member["waiting_since"]) for member in circle)
+    homes = [member["home"]["id"] for member in circle]
+    ranks = sum(circle[at - 1]["wishes"].index(home) for at, home in enumerate(homes))
+    return (len(circle), waited, -ranks)
+
+
+def best_merit(members):
+    merits = [
+        merit(order)
         for size in range(2, len(members) + 1)
         for order in itertools.permutations(members, size)
         if all(may_move(order[at - 1], order[at]["home"]) for at in range(size))
     ]
-    return max(sizes, default=0)
+    return max(merits, default=merit([]))
 
 
-def check(name, households, least_share, max_circle=4):
+def check(name, households, least_share, max_circle=4, is_best=False):
+    """Checks the plan for these households, and returns it."""
     printed = subprocess.run(
         [os.environ["PROGRAM"], "--json", "--earliest", day(0), f"--max-circle={max_circle}"],
         input=json.dumps({"households": households}).encode(),
@@ -119,23 +235,39 @@ def check(name, households, least_share, max_circle=4):
     for circle in report["circles"]:
         members = check_moves(circle["moves"], circle["date"], by_id, max_circle)
         moving += [member["id"] for member in members]
+        shared = functools.reduce(operator.and_, map(free_days, members))
+        assert shared & -shared == 1 << offset(circle["date"]), "it moves on the first shared day"
         fallbacks = {each["without"]: each["moves"] for each in circle["fallbacks"]}
         for member in members:
             others = [other for other in members if other is not member]
             moves = fallbacks.pop(member["id"], [])
-            assert len(moves) == largest_circle(others), circle
-            if moves:
-                remaining = check_moves(moves, circle["date"], by_id, max_circle)
-                assert all(each in others for each in remaining), circle
+            remaining = check_moves(moves, circle["date"], by_id, max_circle) if moves else []
+            assert all(each in others for each in remaining), circle
+            assert merit(remaining) == best_merit(others), circle
         assert not fallbacks, circle
 
     waiting = [each["household"] for each in report["waiting"]]
     assert sorted(moving + waiting) == sorted(by_id), "everybody is listed exactly once"
-    print(f"{name}: {len(moving)} of {len(households)} move")
+    check_waiting(report["waiting"], by_id, max_circle)
+    reasons = collections.Counter(each["reason"] for each in report["waiting"])
+    print(f"{name}: {len(moving)} of {len(households)} move, and these wait: {dict(reasons)}")
+    assert report["is_best"] == is_best
     assert report["moving"] == len(moving) >= least_share * len(households)
+    return report
+
+
+def check_long_waiters(homes):
+    households = scarce(homes)
+    waiting = {each["household"] for each in check("scarce", households, 0.66, 2)["waiting"]}
+    moved = sum(each["id"] not in waiting for each in households[2 * homes :])
+    print(f"scarce: {moved} of the {homes} longest waiters move")
+    assert moved >= 0.96 * homes, "without regard to waiting, about 89% would"
 
 
 check("towns", towns(int(sys.argv[1]) if sys.argv[1:] else 10_000), 0.95)
 check("planted", planted(2000), 1)
 check("dense", everybody_wants_everything(101), 1)
-check("ladder", ladder(), 0, max_circle=6)
+check("ladder", ladder(), 0, max_circle=6, is_best=True)
+check("strict towns", strict_towns(2000), 0.62)
+check("strict towns, long circles", strict_towns(1000), 0.72, max_circle=6)
+check_long_waiters(700)
