@@ -2,6 +2,7 @@
 // without passing these checks, so a mistake in the search can't reach a tenant. The checks read
 // the households as they were listed, and nothing that the search worked out.
 import time { Date }
+import ./circles { CircleSize }
 import ./conditions
 import ./exchange { Exchange, Household }
 
@@ -18,33 +19,61 @@ pub data Fallback { without: Size, moves: List<Move> }
 pub type Plan {
   pub readonly exchange: read Exchange,
   pub readonly earliest: Date,
+  pub readonly max_size: CircleSize,
   pub readonly swaps: List<Swap>,
 }
+  claim is_valid(@swaps, @exchange.households, @earliest, @max_size)
+
+  // These follow from the rules, and say what a tenant has to fear. Nobody is sent to the home that
+  // they already have, and no home is promised in two circles.
   claim every swap in @swaps {
-    swap.date >= @earliest and keeps_rules(swap.moves, @exchange.households, swap.date)
+    nobody_stays(swap.moves) and every fallback in swap.fallbacks { nobody_stays(fallback.moves) }
   }
 
-  claim every swap in @swaps {
-    every fallback in swap.fallbacks {
-      stays_inside(fallback, swap) and keeps_rules(fallback.moves, @exchange.households, swap.date)
+  claim every i, one in @swaps {
+    every j, other in @swaps {
+      if i != j {
+        every move in one.moves {
+          every rival in other.moves { move.tenant != rival.tenant }
+        }
+      }
     }
   }
 
-  // Nobody is in two circles.
-  claim every i, one in @swaps {
-    every j, other in @swaps {
+spec fn is_valid(swaps: [Swap], households: [Household], earliest: Date, max_size: Int) -> Bool {
+  (every swap in swaps { is_valid_swap(swap, households, earliest, max_size) })
+    and nobody_is_in_two(swaps)
+}
+
+spec fn is_valid_swap(swap: Swap, households: [Household], earliest: Date, max_size: Int) -> Bool {
+  swap.date >= earliest
+    and swap.moves.size <= max_size
+    and keeps_rules(swap.moves, households, swap.date)
+    and every fallback in swap.fallbacks {
+      stays_inside(fallback, swap) and keeps_rules(fallback.moves, households, swap.date)
+    }
+}
+
+spec fn nobody_is_in_two(swaps: [Swap]) -> Bool {
+  every i, one in swaps {
+    every j, other in swaps {
       if i != j {
         every move in one.moves { not moves_in(move.mover, other.moves) }
       }
     }
   }
+}
+
+spec fn nobody_stays(moves: [Move]) -> Bool {
+  every move in moves { move.mover != move.tenant }
+}
 
 spec fn moves_in(household: Int, moves: [Move]) -> Bool {
   any move in moves { move.mover == household }
 }
 
 spec fn keeps_rules(moves: [Move], households: [Household], date: Date) -> Bool {
-  moves.size >= 2 and every move in moves {
+  moves.size >= 2 and goes_round(moves) and every move in moves {
     suits_mover(move, households, date)
       // The household moves once, and exactly one household takes its home.
       and moves.count(other => other.mover == move.mover) == 1
@@ -54,10 +83,20 @@ spec fn keeps_rules(moves: [Move], households: [Household], date: Date) -> Bool 
   }
 }
 
-// A fallback is smaller than its circle, and has only that circle's remaining members.
+// Each takes the home of the next one, and the last that of the first. As nobody moves twice, that
+// makes a single circle.
+spec fn goes_round(moves: [Move]) -> Bool {
+  every at, move in moves {
+    move.tenant == moves[if at + 1 < moves.size { at + 1 } else { 0 }].mover
+  }
+}
+
+// A fallback is smaller than its circle, has only that circle's remaining members, and is the only
+// one for the member who withdraws.
 spec fn stays_inside(fallback: Fallback, swap: Swap) -> Bool {
   fallback.moves.size < swap.moves.size
     and moves_in(fallback.without, swap.moves)
+    and swap.fallbacks.count(other => other.without == fallback.without) == 1
     and every move in fallback.moves {
       move.mover != fallback.without and moves_in(move.mover, swap.moves)
     }
@@ -72,28 +111,45 @@ spec fn suits_mover(move: Move, households: [Household], date: Date) -> Bool {
     and any window in households[move.mover].can_move { window.first <= date <= window.last }
 }
 
-// Returns none if the swaps break a rule.
-pub fn Plan.checked(exchange: Exchange, earliest: Date, take swaps: List<Swap>) -> Plan? {
-  claim if result is some(plan) { plan.swaps == old swaps and plan.earliest == earliest }
+// Returns none if the swaps break a rule, and only then.
+pub fn Plan.checked(
+  exchange: Exchange,
+  earliest: Date,
+  max_size: CircleSize,
+  take swaps: List<Swap>,
+) -> Plan? {
+  claim (result is not none) == is_valid(old swaps, exchange.households, earliest, max_size)
+  claim if result is some(plan) {
+    identical(plan.exchange, exchange)
+      and plan.earliest == earliest
+      and plan.max_size == max_size
+      and plan.swaps == old swaps
+  }
 
-  households = exchange.households
-  for swap in swaps {
-    if swap.date < earliest or not is_sound(swap.moves, households, swap.date) { return none }
-    for fallback in swap.fallbacks {
-      if not is_inside(fallback, swap) { return none }
-      if not is_sound(fallback.moves, households, swap.date) { return none }
-    }
+  if not swaps.all(swap => is_sound_swap(swap, exchange.households, earliest, max_size)) {
+    return none
   }
 
   if not share_nobody(swaps) { return none }
 
-  Plan { exchange, earliest, swaps }
+  Plan { exchange, earliest, max_size, swaps }
+}
+
+fn is_sound_swap(swap: Swap, households: [Household], earliest: Date, max_size: Int) -> Bool {
+  claim result == is_valid_swap(swap, households, earliest, max_size)
+
+  swap.date >= earliest
+    and swap.moves.size <= max_size
+    and is_sound(swap.moves, households, swap.date)
+    and swap.fallbacks.all(fallback => {
+      is_inside(fallback, swap) and is_sound(fallback.moves, households, swap.date)
+    })
 }
 
 fn is_sound(moves: [Move], households: [Household], date: Date) -> Bool {
   claim result == keeps_rules(moves, households, date)
 
-  moves.size >= 2 and moves.all(move => {
+  moves.size >= 2 and is_chained(moves) and moves.all(move => {
     is_suitable(move, households, date)
       and moves.count(other => other.mover == move.mover) == 1
       and moves.count(other => other.tenant == move.mover) == 1
@@ -101,11 +157,23 @@ fn is_sound(moves: [Move], households: [Household], date: Date) -> Bool {
   })
 }
 
+fn is_chained(moves: [Move]) -> Bool {
+  claim result == goes_round(moves)
+
+  for at, move in moves {
+    next = moves.get(at + 1) else moves[0]
+    if move.tenant != next.mover { return false }
+  }
+
+  true
+}
+
 fn is_inside(fallback: Fallback, swap: Swap) -> Bool {
   claim result == stays_inside(fallback, swap)
 
   fallback.moves.size < swap.moves.size
     and has_mover(swap.moves, fallback.without)
+    and swap.fallbacks.count(other => other.without == fallback.without) == 1
     and fallback.moves.all(
       move => move.mover != fallback.without and has_mover(swap.moves, move.mover)
     )
@@ -124,19 +192,25 @@ fn is_suitable(move: Move, households: [Household], date: Date) -> Bool {
 }
 
 fn share_nobody(swaps: [Swap]) -> Bool {
-  claim if result {
-    every i, one in swaps {
-      every j, other in swaps {
-        if i != j {
-          every move in one.moves { not moves_in(move.mover, other.moves) }
-        }
-      }
-    }
-  }
+  claim result == nobody_is_in_two(swaps)
 
   var swap_of = Map<Size, Size>()
   for index, swap in swaps {
-    for move in swap.moves { swap_of[move.mover] = index }
+    invariant points_to_own_swaps(swap_of, swaps)
+    invariant every done in swaps[..index] {
+      every move in done.moves { swap_of.has(move.mover) }
+    }
+
+    for at, move in swap.moves {
+      invariant points_to_own_swaps(swap_of, swaps)
+      invariant every done in swaps[..index] {
+        every each in done.moves { swap_of.has(each.mover) }
+      }
+
+      invariant every each in swap.moves[..at] { swap_of.has(each.mover) }
+
+      swap_of[move.mover] = index
+    }
   }
 
   for index, swap in swaps {
@@ -144,4 +218,8 @@ fn share_nobody(swaps: [Swap]) -> Bool {
   }
 
   true
+}
+
+spec fn points_to_own_swaps(swap_of: Map<Size, Size>, swaps: [Swap]) -> Bool {
+  every mover, index in swap_of { index < swaps.size and moves_in(mover, swaps[index].moves) }
 }

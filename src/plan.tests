@@ -9,8 +9,12 @@ fn swap_of(moves: [(Size, Size)], offset: Int = 5) -> Swap {
   Swap { date: day(offset), moves: moves.map(((mover, tenant)) => Move { mover, tenant }) }
 }
 
-fn passes(swaps: List<Swap>, households: List<Household> = four_households()) -> Bool {
-  Plan.checked(Exchange(households), day(2), swaps) is not none
+fn passes(
+  swaps: List<Swap>,
+  households: List<Household> = four_households(),
+  max_size: CircleSize = 4,
+) -> Bool {
+  Plan.checked(Exchange(households), day(2), max_size, swaps) is not none
 }
 
 test "sound plans pass" {
@@ -24,6 +28,15 @@ test "each home that's given up has to be taken exactly once" {
   expect not passes([swap_of([(0, 1), (1, 0), (2, 0)])])
   expect not passes([swap_of([(0, 1), (1, 0), (0, 2), (2, 0)])])
   expect not passes([swap_of([(0, 9), (9, 0)])])
+}
+
+test "a circle can't be over the size limit" {
+  three = [swap_of([(0, 1), (1, 2), (2, 0)])]
+  expect passes(three, max_size: 3) and not passes(three, max_size: 2)
+}
+
+test "two circles can't pass as one" {
+  expect not passes([swap_of([(0, 1), (1, 0), (2, 3), (3, 2)])])
 }
 
 test "nobody may be in two circles" {
@@ -59,4 +72,10 @@ test "a fallback has to be a sound circle of the remaining members" {
   expect not passes(with_fallback(0, [(1, 3), (3, 1)]))
   expect not passes(with_fallback(0, [(1, 2), (2, 0)]))
   expect not passes(with_fallback(0, []))
+}
+
+test "a member can't have two fallbacks" {
+  var swaps = with_fallback(0, [(1, 2), (2, 1)])
+  swaps[0].fallbacks = swaps[0].fallbacks + swaps[0].fallbacks
+  expect not passes(swaps)
 }

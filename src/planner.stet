@@ -18,6 +18,10 @@ pub fn propose(
   max_size: CircleSize,
   effort: Effort = Effort {},
 ) -> Outcome {
+  // So the rules that every Plan keeps are about the households and limits that were asked for.
+  claim identical(result.plan.exchange, exchange)
+  claim result.plan.earliest == earliest and result.plan.max_size == max_size
+
   graph = WishGraph(exchange, earliest)
   chosen = choice.choose(graph, max_size, effort, circle => Score.of(circle, exchange, earliest))
 
@@ -27,8 +31,8 @@ pub fn propose(
     swaps.push(Swap { date: circle.date, moves: moves_of(circle), fallbacks })
   }
 
-  plan = Plan.checked(exchange, earliest, swaps) else panic("the search broke a rule")
-  waiting = left_waiting(plan, graph, max_size)
+  plan = Plan.checked(exchange, earliest, max_size, swaps) else panic("the search broke a rule")
+  waiting = left_waiting(plan, graph)
   Outcome { plan, is_best: chosen.is_best, waiting }
 }
 

@@ -1,5 +1,5 @@
 // Why a household isn't in the plan, so that it knows what might help.
-import ./circles { CircleSize, Finder }
+import ./circles { Finder }
 import ./plan { Plan }
 import ./wishes { WishGraph }
 
@@ -13,11 +13,11 @@ pub table Reason | message: Str {
 pub data Waiting { household: Size, reason: Reason }
 
 // Returns everybody who doesn't move, the longest wait first.
-pub fn left_waiting(plan: Plan, graph: WishGraph, max_size: CircleSize) -> List<Waiting> {
+pub fn left_waiting(plan: Plan, graph: WishGraph) -> List<Waiting> {
   households = plan.exchange.households[..]
   moving = Set.of(plan.swaps.flat_map(swap => swap.moves.map(move => move.mover)))
   staying = graph.everybody().filter(household => not moving.has(household))
-  var finder = Finder(graph, max_size)
+  var finder = Finder(graph, plan.max_size)
   in_circles = Set.of(finder.those_in_any_circle(staying))
   staying.sorted_by(household => households[household].waiting_since).map(household => {
     Waiting { household, reason: reason_for(household, graph, in_circles.has(household)) }
