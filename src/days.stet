@@ -4,11 +4,39 @@ import ./exchange { Window }
 
 // The windows are in order and don't overlap.
 pub type Days { windows: List<Window> }
+  claim are_apart(@windows)
+
+spec fn are_apart(windows: [Window]) -> Bool {
+  every j, later in windows {
+    every earlier in windows[..j] { earlier.last < later.first }
+  }
+}
+
+pub spec fn includes(windows: [Window], date: Date) -> Bool {
+  any window in windows { window.first <= date <= window.last }
+}
+
+pub spec fn Days.has(self, date: Date) -> Bool { includes(@windows, date) }
 
 // The windows may overlap and come in any order. Days before `earliest` are left out.
 pub fn Days.new(windows: [Window], earliest: Date) -> Days {
+  claim every date: Date {
+    result.has(date) == (date >= earliest and includes(windows, date))
+  }
+
+  sorted = windows.sorted_by(each => each.first)
   var merged = List<Window>()
-  for window in windows.sorted_by(each => each.first) {
+  for at, window in sorted {
+    invariant are_apart(merged)
+    invariant every kept in merged {
+      kept.first >= earliest
+        and every next in sorted[at..] { kept.first <= max(next.first, earliest) }
+    }
+
+    invariant every date: Date {
+      includes(merged, date) == (date >= earliest and includes(sorted[..at], date))
+    }
+
     if window.last < earliest { continue }
     if edit merged.last() is some(previous) and window.first <= previous.last {
       previous.last = max(previous.last, window.last)
@@ -20,22 +48,60 @@ pub fn Days.new(windows: [Window], earliest: Date) -> Days {
   Days { windows: merged }
 }
 
-pub fn Days.first(self) -> Date? { @windows.first()?.first }
+pub fn Days.first(self) -> Date? {
+  claim if result is some(first) { @has(first) }
+  claim every date: Date {
+    if @has(date) { result is some(first) and first <= date }
+  }
 
-pub fn Days.is_empty(self) -> Bool { @windows.is_empty() }
+  @windows.first()?.first
+}
+
+pub fn Days.is_empty(self) -> Bool {
+  claim result == every date: Date { not @has(date) }
+
+  prove if @windows.size > 0 { @has(@windows[0].first) }
+  @windows.is_empty()
+}
 
 // It may say no if a window of `other` is covered only by two adjacent windows together.
-pub fn Days.covers(self, other: Days) -> Bool { @shared_with(other) == other }
+pub fn Days.covers(self, other: Days) -> Bool {
+  claim if result {
+    every date: Date {
+      if other.has(date) { @has(date) }
+    }
+  }
+
+  @shared_with(other) == other
+}
 
 pub fn Days.add(edit self, other: Days) {
+  claim every date: Date { @has(date) == ((old self).has(date) or other.has(date)) }
+
   windows = @windows + other.windows
   earliest = windows.map(window => window.first).min() else return
   self = Days(windows, earliest)
 }
 
 pub fn Days.shared_with(self, other: Days) -> Days {
+  claim every date: Date { result.has(date) == (@has(date) and other.has(date)) }
+
   var windows = List<Window>(), here = 0, there = 0
   while here < @windows.size and there < other.windows.size {
+    invariant 0 <= here <= @windows.size and 0 <= there <= other.windows.size
+    invariant are_apart(windows)
+    invariant every kept in windows {
+      if here < @windows.size and there < other.windows.size {
+        kept.last < max(@windows[here].first, other.windows[there].first)
+      }
+    }
+
+    invariant every date: Date {
+      (@has(date) and other.has(date))
+        == (includes(windows, date)
+          or (includes(@windows[here..], date) and includes(other.windows[there..], date)))
+    }
+
     ours = @windows[here]
     theirs = other.windows[there]
     first = max(ours.first, theirs.first)

@@ -43,12 +43,37 @@ Document is Json
 
 // The rest of the program refers to a household, and to its home, by its index in `households`.
 pub type Exchange { pub readonly households: List<Household>, tenants: Map<Text, Size> }
-  // No household and no home is listed twice, so different indexes mean different ones.
-  claim every i, one in @households {
-    every j, other in @households {
+  claim has_no_repeats(@households)
+  claim every household in @households { has_sound_wishes(household, @households) }
+  claim indexes_homes(@tenants, @households)
+
+// No household and no home is listed twice, so different indexes mean different ones.
+spec fn has_no_repeats(households: [Household]) -> Bool {
+  every i, one in households {
+    every j, other in households {
       if i != j { one.id != other.id and one.home.id != other.home.id }
     }
   }
+}
+
+// Each wish is for somebody else's home on the exchange, and none is repeated.
+spec fn has_sound_wishes(household: Household, households: [Household]) -> Bool {
+  every at, home in household.wishes {
+    home != household.home.id
+      and is_listed(home, households)
+      and not household.wishes[..at].has(home)
+  }
+}
+
+pub spec fn is_listed(home: Str, households: [Household]) -> Bool {
+  any tenant in households { tenant.home.id == home }
+}
+
+spec fn indexes_homes(tenants: Map<Text, Size>, households: [Household]) -> Bool {
+  (every home, index in tenants {
+    index < households.size and households[index].home.id == home
+  }) and every household in households { tenants.has(household.home.id) }
+}
 
 pub type InputError =
   | malformed(Text)
@@ -85,8 +110,21 @@ pub fn parse(input: [u8]) -> Exchange {
 }
 
 pub fn Exchange.new(take households: List<Household>) -> Exchange {
+  claim succeeds
+    == (has_no_repeats(old households)
+      and every household in old households { has_sound_wishes(household, old households) })
+  claim if succeeds { result.households == old households }
+
   var ids = Set<Text>(), tenants = Map<Text, Size>()
   for index, household in households {
+    invariant indexes_homes(tenants, households[..index])
+    invariant has_no_repeats(households[..index])
+    invariant every id in ids {
+      any done in households[..index] { done.id == id }
+    }
+
+    invariant every done in households[..index] { ids.has(done.id) }
+
     if not ids.add(household.id) { fail InputError.repeated_household(household.id) }
     if tenants.has(household.home.id) { fail InputError.repeated_home(household.home.id) }
     tenants[household.home.id] = index
@@ -98,6 +136,10 @@ pub fn Exchange.new(take households: List<Household>) -> Exchange {
 }
 
 fn check_wishes(household: Household, tenants: Map<Text, Size>) {
+  claim succeeds == every at, home in household.wishes {
+    home != household.home.id and tenants.has(home) and not household.wishes[..at].has(home)
+  }
+
   var seen = Set<Str>()
   for home in household.wishes {
     if home == household.home.id { fail InputError.wish_for_own_home(household.id) }
@@ -108,5 +150,9 @@ fn check_wishes(household: Household, tenants: Map<Text, Size>) {
 
 // Returns the household that lives in a home that somebody wishes for.
 pub fn Exchange.tenant_of(self, home: Str) -> Size {
+  proved require is_listed(home, @households)
+  claim never panics
+  claim result < @households.size and @households[result].home.id == home
+
   @tenants.get(home) else panic("every wish is for a listed home")
 }
