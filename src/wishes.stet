@@ -1,8 +1,8 @@
 // Who could move into whose home.
 import time { Date }
 import ./conditions
-import ./days { Days }
-import ./exchange { Exchange }
+import ./days { Days, includes }
+import ./exchange { Exchange, Household, Id }
 
 // A wish for the home of the household `tenant`. The first choice has rank 1.
 pub data Wish { tenant: Size, rank: Size }
@@ -17,14 +17,88 @@ pub type WishGraph {
   pub readonly wishes: List<List<Wish>>,
   pub readonly wished_by: List<List<Wisher>>,
 }
+  claim @days.size == @wishes.size and mirrors(@wished_by, @wishes)
+
+// Every wish is also listed with its tenant.
+pub spec fn mirrors(wished_by: [List<Wisher>], wishes: [List<Wish>]) -> Bool {
+  wished_by.size == wishes.size and every mover, own in wishes {
+    every wish in own {
+      wish.tenant < wishes.size and any wisher in wished_by[wish.tenant] { wisher.mover == mover }
+    }
+  }
+}
+
+pub spec fn has_wish(wishes: [Wish], tenant: Int) -> Bool {
+  any wish in wishes { wish.tenant == tenant }
+}
+
+pub spec fn can_move_on(household: Household, date: Date, earliest: Date) -> Bool {
+  date >= earliest and includes(household.can_move, date)
+}
+
+// The mover qualifies for the tenant's home, and they share a moving day.
+pub spec fn could_move_in(mover: Household, tenant: Household, earliest: Date) -> Bool {
+  conditions.meets_conditions(mover, tenant.home) and any date: Date {
+    can_move_on(mover, date, earliest) and can_move_on(tenant, date, earliest)
+  }
+}
+
+// The graph has exactly these households' days, and exactly their usable wishes.
+pub spec fn WishGraph.describes(self, households: [Household], earliest: Date) -> Bool {
+  @wishes.size == households.size
+    and @days.size == households.size
+    and every at, mover in households {
+      has_days(@days[at], mover, earliest)
+        and has_usable_wishes(@wishes[at], mover, mover.wishes, households, earliest)
+    }
+}
+
+pub spec fn has_days(days: Days, household: Household, earliest: Date) -> Bool {
+  every date: Date { days.has(date) == can_move_on(household, date, earliest) }
+}
+
+pub spec fn has_usable_wishes(
+  kept: [Wish],
+  mover: Household,
+  homes: [Id],
+  households: [Household],
+  earliest: Date,
+) -> Bool {
+  every at, tenant in households {
+    has_wish(kept, at) == (homes.has(tenant.home.id) and could_move_in(mover, tenant, earliest))
+  }
+}
 
 pub fn WishGraph.new(exchange: Exchange, earliest: Date) -> WishGraph {
+  claim result.describes(exchange.households, earliest)
+
   households = exchange.households
   days = households.map(household => Days(household.can_move, earliest))
+  prove every at, household in households { has_days(days[at], household, earliest) }
   var wishes = List.filled(households.size, List<Wish>())
   var wished_by = List.filled(households.size, List<Wisher>())
   for mover, household in households {
+    invariant wishes.size == households.size and mirrors(wished_by, wishes)
+    invariant every at in mover..households.size { wishes[at].is_empty() }
+    invariant every at in 0..mover {
+      has_usable_wishes(wishes[at], households[at], households[at].wishes, households, earliest)
+    }
+
     for position, home in household.wishes {
+      invariant wishes.size == households.size and mirrors(wished_by, wishes)
+      invariant every at in mover + 1..households.size { wishes[at].is_empty() }
+      invariant every at in 0..mover {
+        has_usable_wishes(wishes[at], households[at], households[at].wishes, households, earliest)
+      }
+
+      invariant has_usable_wishes(
+        wishes[mover],
+        household,
+        household.wishes[..position],
+        households,
+        earliest,
+      )
+
       tenant = exchange.tenant_of(home)
       if not conditions.qualifies(household, households[tenant].home) { continue }
       if days[mover].shared_with(days[tenant]).is_empty() { continue }
@@ -37,5 +111,7 @@ pub fn WishGraph.new(exchange: Exchange, earliest: Date) -> WishGraph {
 }
 
 pub fn WishGraph.everybody(self) -> List<Size> {
+  claim result.size == @wishes.size and every at, household in result { household == at }
+
   List.filled_by(@wishes.size, index => Size(index))
 }
