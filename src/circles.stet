@@ -1,8 +1,11 @@
 // The search for circles whose members share a moving day.
+part proofs/circles
+
 import random
 import time { Date }
 import ./days { Days }
-import ./wishes { Wish, WishGraph, Wisher }
+import ./routes { Route }
+import ./wishes { Wish, WishGraph, Wisher, has_wish }
 
 pub type CircleSize = Int where 2 <= it <= 6
 
@@ -30,8 +33,8 @@ data Distance {
 
 // Its lists are as long as the exchange and are reused, so a search of a few households is cheap.
 pub type Finder {
-  graph: read WishGraph,
-  max_size: CircleSize,
+  pub readonly graph: read WishGraph,
+  pub readonly max_size: CircleSize,
   is_open: List<Bool>,  // Whether the household may be in the circles that are being looked for.
   distances: List<Distance>,
   measured: List<Size> = [],  // The households whose distances have to be reset.
@@ -41,8 +44,29 @@ pub type Finder {
   found: List<Circle> = [],
   rng: random.Rng,
 }
+  claim @is_open.size == @graph.wishes.size and @distances.size == @graph.wishes.size
+  claim only_measured_are_set(@distances, @measured)
+
+// No search is under way.
+pub spec fn Finder.is_idle(self) -> Bool { @path.is_empty() and @found.is_empty() }
+
+// The route is a circle that's short enough.
+pub spec fn Finder.seeks(self, route: Route) -> Bool {
+  route.is_circle_in(@graph) and route.members.size <= @max_size
+}
+
+// One of the circles is the route, beginning with any of its members.
+pub spec fn has_route(circles: [Circle], route: Route) -> Bool {
+  any first in route.members { has_exactly(circles, route.starting_at(first)) }
+}
+
+pub spec fn has_exactly(circles: [Circle], route: Route) -> Bool {
+  any circle in circles { circle.members == route.members }
+}
 
 pub fn Finder.new(graph: WishGraph, max_size: CircleSize) -> Finder {
+  claim result.is_idle() and identical(result.graph, graph) and result.max_size == max_size
+
   Finder {
     graph,
     max_size,
@@ -54,19 +78,51 @@ pub fn Finder.new(graph: WishGraph, max_size: CircleSize) -> Finder {
 
 // Returns each circle that these households can form among themselves, once.
 pub fn Finder.circles_among(edit self, households: [Size]) -> List<Circle> {
+  proved require @is_idle()
+  claim @is_idle()
+  claim every route: Route {
+    if @seeks(route) and route.is_among(households) { has_route(result, route) }
+  }
+
   @list_among(households, Limits { listed_each: Int.max_value(), sampled_each: 1 }).circles
 }
 
 // The same, but where wishes are so dense that there are too many circles, it returns a sample.
 // Even then, each household that's in any circle is in one that's returned.
 pub fn Finder.list_among(edit self, households: [Size], limits: Limits) -> Listing {
+  proved require @is_idle()
+  claim @is_idle()
+  claim if limits.listed_each == Int.max_value() { result.is_complete }
+  claim every route: Route {
+    if result.is_complete and @seeks(route) and route.is_among(households) {
+      has_route(result.circles, route)
+    }
+  }
+
   for household in households { @is_open[household] = true }
 
   // Once all of a household's circles are listed, it's closed, so that they aren't found again.
   var circles = List<Circle>(), crowded = List<Size>()
-  for household in households {
+  for at, household in households {
+    invariant @is_idle()
+    invariant if limits.listed_each == Int.max_value() { crowded.is_empty() }
+    invariant every route: Route {
+      if crowded.is_empty() and @seeks(route) and route.is_among(households) {
+        has_route(circles, route)
+          or (is_all_open(route, @is_open) and route.is_among(households[at..]))
+      }
+    }
+
     @measure_distances_to(household)
     found = @search(household, Goal { max_size: @max_size, max_found: limits.listed_each })
+    prove every route: Route {
+      if @seeks(route) and is_all_open(route, @is_open) and route.members.has(household) {
+        found.size == limits.listed_each or has_exactly(found, route.starting_at(household))
+      }
+    } by {
+      routes.any_member_can_start(route, @graph, household)
+    }
+
     if found.size == limits.listed_each {
       crowded.push(household)
     } else {
@@ -83,11 +139,38 @@ pub fn Finder.list_among(edit self, households: [Size], limits: Limits) -> Listi
 
 // Returns those of these households that can form a circle with any others on the exchange.
 pub fn Finder.those_in_any_circle(edit self, households: [Size]) -> List<Size> {
+  proved require @is_idle()
+  claim @is_idle()
+  claim every route: Route {
+    if @seeks(route) {
+      every member in route.members {
+        if households.has(member) { result.has(member) }
+      }
+    }
+  }
+
   @is_open.fill(true)
-  in_circles = households.filter(household => {
+  var in_circles = List<Size>()
+  for at, household in households {
+    invariant @is_idle()
+    invariant every route: Route {
+      if @seeks(route) {
+        every member in route.members {
+          if households[..at].has(member) { in_circles.has(member) }
+        }
+      }
+    }
+
     @measure_distances_to(household)
-    not @search(household, Goal { max_size: @max_size, max_found: 1 }).is_empty()
-  })
+    found = @search(household, Goal { max_size: @max_size, max_found: 1 })
+    prove every route: Route {
+      if @seeks(route) and route.members.has(household) { not found.is_empty() }
+    } by {
+      routes.any_member_can_start(route, @graph, household)
+    }
+
+    if not found.is_empty() { in_circles.push(household) }
+  }
 
   @is_open.fill(false)
   in_circles
@@ -96,6 +179,9 @@ pub fn Finder.those_in_any_circle(edit self, households: [Size]) -> List<Size> {
 // Draws up to `count` circles through each household. They're of mixed sizes, since large circles
 // alone seldom fit together without leaving somebody out.
 fn Finder.sample(edit self, households: [Size], count: Int) -> List<Circle> {
+  proved require @is_idle()
+  claim @is_idle()
+
   var circles = List<Circle>(), seen = Set<List<Size>>()
   for household in households {
     @measure_distances_to(household)
@@ -118,6 +204,16 @@ fn from_lowest(members: [Size]) -> List<Size> {
 
 // Returns circles of open households through `start`, whose distances have to be measured first.
 fn Finder.search(edit self, start: Size, goal: Goal) -> List<Circle> {
+  proved require @is_idle() and goal.max_found >= 1
+  claim @is_idle()
+  claim every route: Route {
+    if (old self).allows(route) and route.members[0] == start {
+      if not goal.is_random and route.members.size <= goal.max_size {
+        has_or_is_full(result, route, goal)
+      }
+    }
+  }
+
   @extend_path(start, @graph.days[start], 0, goal)
   replace(edit @found, [])
 }
@@ -125,6 +221,19 @@ fn Finder.search(edit self, start: Size, goal: Goal) -> List<Circle> {
 // Adds `mover` to the path, and finds the circles that begin that way. `days` are those that suit
 // the whole path, including `mover`.
 fn Finder.extend_path(edit self, mover: Size, days: Days, rank_total: Int, goal: Goal) {
+  proved require @found.size <= goal.max_found
+  claim @path == old @path
+  claim (old @found).is_prefix_of(@found) and @found.size <= goal.max_found
+  claim every route: Route {
+    if (old self).allows(route) { @allows(route) }
+  }
+
+  claim every route: Route {
+    if (old self).allows(route) and leads_along(route, old @path + [mover], days, goal) {
+      has_or_is_full(@found, route, goal)
+    }
+  }
+
   date = days.first() else return
   @path.push(mover)
   if @path.size < goal.max_size { @try_wishes(mover, days, rank_total, goal) }
@@ -136,10 +245,37 @@ fn Finder.extend_path(edit self, mover: Size, days: Days, rank_total: Int, goal:
 }
 
 fn Finder.try_wishes(edit self, mover: Size, days: Days, rank_total: Int, goal: Goal) {
+  proved require @found.size <= goal.max_found and @path.last() == mover
+  claim @path == old @path
+  claim (old @found).is_prefix_of(@found) and @found.size <= goal.max_found
+  claim every route: Route {
+    if (old self).allows(route) { @allows(route) }
+  }
+
+  claim every route: Route {
+    if (old self).allows(route) and leads_along(route, @path, days, goal) {
+      if @path.size < route.members.size { has_or_is_full(@found, route, goal) }
+    }
+  }
+
   graph = @graph
   wishes = graph.wishes[mover]
   skipped = if goal.is_random and not wishes.is_empty() { @rng.below(wishes.size) } else { 0 }
   for turn in 0..wishes.size {
+    invariant @path == old @path
+    invariant (old @found).is_prefix_of(@found) and @found.size <= goal.max_found
+    invariant every route: Route {
+      if (old self).allows(route) { @allows(route) }
+    }
+
+    invariant every route: Route {
+      if (old self).allows(route) and leads_along(route, @path, days, goal) {
+        if @path.size < route.members.size and has_wish(wishes[..turn], route.members[@path.size]) {
+          has_or_is_full(@found, route, goal)
+        }
+      }
+    }
+
     if @found.size == goal.max_found { return }
     Wish { tenant, rank } = wishes[(skipped + turn) % wishes.size]
     moves = goal.max_size - @path.size
@@ -159,15 +295,44 @@ fn Finder.backward_moves(self) -> Int { @max_size / 2 }
 
 // Finds every open household that's within `backward_moves` of `start`, nearest first.
 fn Finder.measure_distances_to(edit self, start: Size) {
+  claim every route: Route {
+    if route.is_circle_in(@graph) and is_all_open(route, @is_open) and route.members[0] == start {
+      @allows(route)
+    }
+  }
+
   for household in @measured { @distances[household] = Distance {} }
+
+  prove every distance in @distances { distance == Distance {} }
 
   @measured = [start]
   @dead_days = Map()
   @distances[start].at_most = 0
   var next = 0
   while @measured.get(next) is some(tenant) and @distances[tenant].at_most < @backward_moves() {
+    invariant 0 <= next <= @measured.size and is_spreading(@distances, @measured, start)
+    invariant every queued in @measured {
+      if next < @measured.size {
+        @distances[queued].at_most <= @distances[@measured[next]].at_most + 1
+      }
+    }
+
+    invariant every done in @measured[..next] {
+      are_within(@graph.wished_by[done], @distances[done].at_most + 1, @distances, @is_open)
+    }
+
     moves = @distances[tenant].at_most + 1
-    for wisher in @graph.wished_by[tenant] {
+    for at, wisher in @graph.wished_by[tenant] {
+      invariant next < @measured.size and @measured[next] == tenant
+      invariant is_spreading(@distances, @measured, start)
+      invariant @distances[tenant].at_most + 1 == moves
+      invariant every queued in @measured { @distances[queued].at_most <= moves }
+      invariant every done in @measured[..next] {
+        are_within(@graph.wished_by[done], @distances[done].at_most + 1, @distances, @is_open)
+      }
+
+      invariant are_within(@graph.wished_by[tenant][..at], moves, @distances, @is_open)
+
       Wisher { mover, rank } = wisher
       if @is_open[mover] and @distances[mover].at_most > moves {
         @distances[mover].at_most = moves
@@ -178,17 +343,54 @@ fn Finder.measure_distances_to(edit self, start: Size) {
 
     next += 1
   }
+
+  prove has_spread(@graph, @distances, @is_open, @max_size / 2)
+  prove every route: Route {
+    if route.is_circle_in(@graph) and is_all_open(route, @is_open) and route.members[0] == start {
+      distances_allow(@distances, route, @max_size / 2)
+    }
+  } by {
+    prove every at in 1..route.members.size {
+      if route.members.size - at <= @max_size / 2 {
+        @distances[route.members[at]].at_most <= route.members.size - at
+      }
+    } by {
+      reaches_member(@graph, @distances, @is_open, @max_size / 2, route, at)
+    }
+  }
 }
 
 // Whether open households' wishes lead from this one to the start in at most `moves` moves.
 fn Finder.can_return(edit self, household: Size, moves: Int) -> Bool {
+  claim (old @measured).is_prefix_of(@measured)
+  claim every route: Route {
+    if (old self).allows(route) { @allows(route) }
+  }
+
+  claim every route: Route {
+    if (old self).allows(route) and returns_within(route, household, moves) { result }
+  }
+
   known = @distances[household]
   if known.at_most <= moves { return true }
   if moves <= max(known.more_than, @backward_moves()) or not @is_open[household] { return false }
 
   graph = @graph
   @measured.push(household)
-  for wish in graph.wishes[household] {
+  for at, wish in graph.wishes[household] {
+    invariant (old @measured + [household]).is_prefix_of(@measured)
+    invariant every route: Route {
+      if (old self).allows(route) { @allows(route) }
+    }
+
+    invariant every route: Route {
+      if (old self).allows(route) {
+        every tried in graph.wishes[household][..at] {
+          not returns_within(route, tried.tenant, moves - 1)
+        }
+      }
+    }
+
     if @can_return(wish.tenant, moves - 1) {
       @distances[household].at_most = moves
       return true
@@ -202,12 +404,36 @@ fn Finder.can_return(edit self, household: Size, moves: Int) -> Bool {
 // The same, if all those moves have to be on one of `days`, which suit `household`. Without this,
 // a way back that's closed only by dates would be tried again for every path that leads to it.
 fn Finder.can_return_on(edit self, household: Size, moves: Int, days: Days) -> Bool {
+  claim every route: Route {
+    if (old self).allows(route) { @allows(route) }
+  }
+
+  claim every route: Route {
+    if (old self).allows(route)
+        and returns_within(route, household, moves)
+        and days.has(route.date) {
+      result
+    }
+  }
+
   if days.is_empty() { return false }
   if @distances[household].closing_rank is not none { return true }
   if @dead_days.get((household, moves)) is some(dead) and dead.covers(days) { return false }
 
   graph = @graph
-  for wish in graph.wishes[household] {
+  for at, wish in graph.wishes[household] {
+    invariant every route: Route {
+      if (old self).allows(route) { @allows(route) }
+    }
+
+    invariant every route: Route {
+      if (old self).allows(route) and days.has(route.date) {
+        every tried in graph.wishes[household][..at] {
+          not returns_within(route, tried.tenant, moves - 1)
+        }
+      }
+    }
+
     if not @can_return(wish.tenant, moves - 1) { continue }
     if @can_return_on(wish.tenant, moves - 1, days.shared_with(graph.days[wish.tenant])) {
       return true
