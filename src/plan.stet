@@ -68,7 +68,7 @@ spec fn nobody_stays(moves: [Move]) -> Bool {
   every move in moves { move.mover != move.tenant }
 }
 
-spec fn moves_in(household: Int, moves: [Move]) -> Bool {
+pub spec fn moves_in(household: Int, moves: [Move]) -> Bool {
   any move in moves { move.mover == household }
 }
 

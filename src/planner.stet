@@ -3,7 +3,8 @@ import time { Date }
 import ./choice { Effort }
 import ./circles { Circle, CircleSize, Finder }
 import ./exchange { Exchange }
-import ./plan { Fallback, Move, Plan, Swap }
+import ./plan { Fallback, Move, Plan, Swap, moves_in }
+import ./routes { Route }
 import ./score { Score }
 import ./waiting { Waiting, left_waiting }
 import ./wishes { WishGraph }
@@ -22,11 +23,26 @@ pub fn propose(
   claim identical(result.plan.exchange, exchange)
   claim result.plan.earliest == earliest and result.plan.max_size == max_size
 
+  // Whoever withdraws, the rest of their circle is offered a fallback if any of them can form one.
+  claim every route: Route {
+    if route.is_possible(exchange.households, earliest, max_size) {
+      every swap in result.plan.swaps { has_fallbacks_like(swap, route) }
+    }
+  }
+
   graph = WishGraph(exchange, earliest)
   chosen = choice.choose(graph, max_size, effort, circle => Score.of(circle, exchange, earliest))
 
+  proof routes.graph_has_every_circle(graph, exchange.households, earliest, max_size)
   var finder = Finder(graph, max_size), swaps = List<Swap>()
   for circle in chosen.circles.sorted_by(each => (each.date, each.members[0])) {
+    invariant finder.is_idle()
+    invariant every route: Route {
+      if finder.seeks(route) {
+        every swap in swaps { has_fallbacks_like(swap, route) }
+      }
+    }
+
     fallbacks = fallbacks_for(circle, edit finder, each => Score.of(each, exchange, earliest))
     swaps.push(Swap { date: circle.date, moves: moves_of(circle), fallbacks })
   }
@@ -36,12 +52,32 @@ pub fn propose(
   Outcome { plan, is_best: chosen.is_best, waiting }
 }
 
+// If the route is inside the swap, then each member that it doesn't need has a fallback.
+pub spec fn has_fallbacks_like(swap: Swap, route: Route) -> Bool {
+  if (every member in route.members { moves_in(member, swap.moves) }) {
+    every move in swap.moves {
+      route.members.has(move.mover)
+        or any fallback in swap.fallbacks { fallback.without == move.mover }
+    }
+  }
+}
+
 // Returns, for each member, the best circle that the others can form, if there is one.
 fn fallbacks_for(
   circle: Circle,
   edit finder: Finder,
   score_of: fn(Circle) -> Score,
 ) -> List<Fallback> {
+  proved require finder.is_idle()
+  claim finder.is_idle()
+  claim every route: Route {
+    if finder.seeks(route) and route.is_among(circle.members) {
+      every member in circle.members {
+        route.members.has(member) or any fallback in result { fallback.without == member }
+      }
+    }
+  }
+
   inner = finder.circles_among(circle.members)
   circle.members.filter_map(without => {
     remaining = inner.filter(each => not each.members.has(without))
@@ -50,6 +86,9 @@ fn fallbacks_for(
 }
 
 fn moves_of(circle: Circle) -> List<Move> {
+  claim result.size == circle.members.size
+  claim every at, move in result { move.mover == circle.members[at] }
+
   members = circle.members
   List.filled_by(members.size, at => {
     Move { mover: members[at], tenant: members[(at + 1) % members.size] }
