@@ -111,6 +111,10 @@ spec fn suits_mover(move: Move, households: [Household], date: Date) -> Bool {
     and any window in households[move.mover].can_move { window.first <= date <= window.last }
 }
 
+pub spec fn Plan.moves(self, household: Int) -> Bool {
+  any swap in @swaps { moves_in(household, swap.moves) }
+}
+
 // Returns none if the swaps break a rule, and only then.
 pub fn Plan.checked(
   exchange: Exchange,

@@ -6,7 +6,7 @@ import ./exchange { Exchange }
 import ./plan { Fallback, Move, Plan, Swap, moves_in }
 import ./routes { Route }
 import ./score { Score }
-import ./waiting { Waiting, left_waiting }
+import ./waiting { Waiting, is_true_of, leaves_no_circle, left_waiting, lists_the_rest }
 import ./wishes { WishGraph }
 
 // `is_best` means that no plan with circles of the allowed size has a higher score.
@@ -22,6 +22,10 @@ pub fn propose(
   // So the rules that every Plan keeps are about the households and limits that were asked for.
   claim identical(result.plan.exchange, exchange)
   claim result.plan.earliest == earliest and result.plan.max_size == max_size
+
+  claim leaves_no_circle(result.plan)
+  claim lists_the_rest(result.waiting, result.plan)
+  claim every each in result.waiting { is_true_of(each.reason, each.household, result.plan) }
 
   // Whoever withdraws, the rest of their circle is offered a fallback if any of them can form one.
   claim every route: Route {
