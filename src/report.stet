@@ -5,7 +5,7 @@ import unicode
 import ./exchange { Household }
 import ./plan { Move, Swap }
 import ./planner { Outcome }
-import ./waiting { Reason }
+import ./waiting { Reason, Waiting }
 
 pub data Report {
   households: Size,
@@ -25,7 +25,48 @@ pub data WaitingEntry { household: Text, since: Date, reason: Reason }
 
 Report is Json
 
+spec fn shows_swap(entry: CircleEntry, swap: Swap, households: [Household]) -> Bool {
+  entry.date == swap.date
+    and shows_moves(entry.moves, swap.moves, households)
+    and entry.fallbacks.size == swap.fallbacks.size
+    and every at, fallback in swap.fallbacks {
+      entry.fallbacks[at].without == households.get(fallback.without)?.id
+        and shows_moves(entry.fallbacks[at].moves, fallback.moves, households)
+    }
+}
+
+spec fn shows_moves(entries: [MoveEntry], moves: [Move], households: [Household]) -> Bool {
+  entries.size == moves.size
+    and every at, move in moves { shows_move(entries[at], move, households) }
+}
+
+spec fn shows_move(entry: MoveEntry, move: Move, households: [Household]) -> Bool {
+  households.get(move.mover) is some(mover)
+    and households.get(move.tenant) is some(tenant)
+    and entry.household == mover.id
+    and entry.from == mover.home.id
+    and entry.to == tenant.home.id
+    and mover.wishes.get(entry.choice - 1) == tenant.home.id
+}
+
+spec fn shows_waiting(entry: WaitingEntry, waiting: Waiting, households: [Household]) -> Bool {
+  households.get(waiting.household) is some(household)
+    and entry.household == household.id
+    and entry.since == household.waiting_since
+    and entry.reason == waiting.reason
+}
+
 pub fn Report.new(outcome: Outcome) -> Report {
+  // The report says just what the checked plan does.
+  claim result.is_best == outcome.is_best
+  claim result.circles.size == outcome.plan.swaps.size and every at, swap in outcome.plan.swaps {
+    shows_swap(result.circles[at], swap, outcome.plan.exchange.households)
+  }
+
+  claim result.waiting.size == outcome.waiting.size and every at, each in outcome.waiting {
+    shows_waiting(result.waiting[at], each, outcome.plan.exchange.households)
+  }
+
   households = outcome.plan.exchange.households[..]
   Report {
     households: households.size,
@@ -40,6 +81,8 @@ pub fn Report.new(outcome: Outcome) -> Report {
 }
 
 fn circle_entry(swap: Swap, households: [Household]) -> CircleEntry {
+  claim shows_swap(result, swap, households)
+
   fallbacks = swap.fallbacks.map(fallback => FallbackEntry {
     without: households[fallback.without].id,
     moves: fallback.moves.map(move => move_entry(move, households)),
@@ -53,6 +96,8 @@ fn circle_entry(swap: Swap, households: [Household]) -> CircleEntry {
 }
 
 fn move_entry(move: Move, households: [Household]) -> MoveEntry {
+  claim shows_move(result, move, households)
+
   mover = households[move.mover]
   to = households[move.tenant].home.id
   position = mover.wishes.find(to) else panic("a plan grants only wishes")
