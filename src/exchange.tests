@@ -34,6 +34,11 @@ test "ids and wishes have to fit together" {
   expect refusal(`["oak"]`, `["elm"]`) == "household ada wishes for its own home"
 }
 
+test "ids that differ in case or spaces are different" {
+  expect refusal(`"ben"`, each(`"Ada"`, `"ada "`)) == "accepted"
+  expect refusal(`["oak"]`, `["Oak"]`) == "household ada wishes for Oak, which isn't listed"
+}
+
 test "a bad value is refused with its place" {
   expect refusal("no_pets", "no_pet").ends_with("no_pet isn't allowed here. Did you mean no_pets?")
   expect refusal(`"people": 1`, `"people": 0`) == `"households[1].people": must be at least 1`

@@ -61,25 +61,24 @@ test "--json prints the same proposals as JSON" with scenarios {
   })
 }
 
-// Seventy households in a ring, each of which can swap with either neighbor. That's too large a
-// group to solve exactly.
-fn ring() -> Text {
-  households = List.filled_by(70, at => """
+// Households in a ring, each of which wishes for the homes that are `steps` further round.
+fn ring(count: Size, steps: [Int]) -> Text {
+  households = List.filled_by(count, at => """
     \{"id": "h{at}", "people": 1, "waiting_since": "2026-01-01",
      "home": \{"id": "home{at}", "max_people": 1},
-     "wishes": ["home{(at + 1) % 70}", "home{(at + 69) % 70}"],
+     "wishes": {json.encode(steps.map(step => "home{(at + step) % count}"))},
      "can_move": [\{"first": "2027-03-01", "last": "2027-03-31"}]}
     """)
   "\{\"households\": [{households.join(",")}]}"
 }
 
 test "a plan that's only the best found says so, as text and as JSON" with scenarios {
+  input = ring(70, [1, 69])  // This group is too large to solve exactly.
   with_tool(() => {
-    text = run_command("--earliest 2027-03-01", input: ring()).stdout
+    text = run_command("--earliest 2027-03-01", input).stdout
     expect text.lines()[1] == "This is the best plan found. There were too many to try them all."
     expect not text.contains("best possible")
-    expect run_command("--earliest 2027-03-01 --json", input: ring()).stdout
-      .contains(`"is_best": false`)
+    expect run_command("--earliest 2027-03-01 --json", input).stdout.contains(`"is_best": false`)
   })
 }
 
@@ -95,6 +94,14 @@ test "the options limit the circles and the dates" with scenarios {
     expect run_command("in --earliest 2027-03-01 --max-circle 3").stdout.starts_with("3 of 5 ")
     expect run_command("in --earliest 2027-04-10").stdout.contains("moving on 2027-04-10")
     expect run_command("in --earliest 2027-04-11").stdout.starts_with("0 of 5 ")
+  })
+}
+
+test "circles have at most 4 households by default, and 6 on request" with scenarios {
+  with_tool(() => {
+    expect run_command("--earliest 2027-03-01", input: ring(5, [1])).stdout.starts_with("0 of 5 ")
+    expect run_command("--earliest 2027-03-01 --max-circle 6", input: ring(6, [1])).stdout
+      .starts_with("6 of 6 ")
   })
 }
 

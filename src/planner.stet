@@ -12,13 +12,14 @@ import ./wishes { WishGraph }
 // `is_best` means that no plan with circles of the allowed size has a higher score.
 pub data Outcome { plan: Plan, is_best: Bool, waiting: List<Waiting> }
 
-// Nobody moves before `earliest`.
+// Nobody moves before `earliest`. It uses no clock and no fresh random numbers, so the same
+// arguments always give the same plan.
 pub fn propose(
   exchange: Exchange,
   earliest: Date,
   max_size: CircleSize,
   effort: Effort = Effort {},
-) -> Outcome {
+) -> Outcome uses nothing {
   // So the rules that every Plan keeps are about the households and limits that were asked for.
   claim identical(result.plan.exchange, exchange)
   claim result.plan.earliest == earliest and result.plan.max_size == max_size

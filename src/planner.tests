@@ -261,3 +261,14 @@ test "busy exchanges get the model's circles, fallbacks and reasons" {
     expect_right(outcome, households, max_size)
   }
 }
+
+// These often have several groups, or one whose best plan has four circles or more.
+test "exchanges of 18 households get the best of all possible plans" {
+  seed = each(0..100)
+  max_size = 2 + seed % 5
+  households = samples.random_households(seed, 18, 9 - max_size)
+  listed = Exchange(households)
+  outcome = propose(listed, day(0), max_size)
+  expect outcome.is_best
+  expect_right(outcome, households, max_size)
+}

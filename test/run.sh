@@ -30,6 +30,11 @@ expect_exit 0 "$PROGRAM" in --earliest 2027-01-01
 expect_text out 'Circle 1, moving on 2027-03-09'
 expect_text out 'No fallback if anyone withdraws.'
 
+if [ -w /dev/full ]; then
+  expect_exit 3 sh -c '"$PROGRAM" in --earliest 2027-01-01 > /dev/full'
+  expect_text err 'the output is incomplete'
+fi
+
 echo '{' > broken
 expect_exit 1 "$PROGRAM" broken
 
