@@ -104,8 +104,6 @@ pub fn Finder.list_among(edit self, households: [Size], limits: Limits) -> Listi
   // Once all of a household's circles are listed, it's closed, so that they aren't found again.
   var circles = List<Circle>(), crowded = List<Size>()
   for at, household in households {
-    invariant @is_idle()
-    invariant if limits.listed_each == Int.max_value() { crowded.is_empty() }
     invariant every route: Route {
       if crowded.is_empty() and @seeks(route) and route.is_among(households) {
         has_route(circles, route)
@@ -151,16 +149,7 @@ pub fn Finder.those_in_any_circle(edit self, households: [Size]) -> List<Size> {
 
   @is_open.fill(true)
   var in_circles = List<Size>()
-  for at, household in households {
-    invariant @is_idle()
-    invariant every route: Route {
-      if @seeks(route) {
-        every member in route.members {
-          if households[..at].has(member) { in_circles.has(member) }
-        }
-      }
-    }
-
+  for household in households {
     @measure_distances_to(household)
     found = @search(household, Goal { max_size: @max_size, max_found: 1 })
     prove every route: Route {
@@ -262,8 +251,6 @@ fn Finder.try_wishes(edit self, mover: Size, days: Days, rank_total: Int, goal: 
   wishes = graph.wishes[mover]
   skipped = if goal.is_random and not wishes.is_empty() { @rng.below(wishes.size) } else { 0 }
   for turn in 0..wishes.size {
-    invariant @path == old @path
-    invariant (old @found).is_prefix_of(@found) and @found.size <= goal.max_found
     invariant every route: Route {
       if (old self).allows(route) { @allows(route) }
     }
@@ -303,27 +290,13 @@ fn Finder.measure_distances_to(edit self, start: Size) {
 
   for household in @measured { @distances[household] = Distance {} }
 
-  prove every distance in @distances { distance == Distance {} }
-
   @measured = [start]
   @dead_days = Map()
   @distances[start].at_most = 0
   var next = 0
   while @measured.get(next) is some(tenant) and @distances[tenant].at_most < @backward_moves() {
-    invariant 0 <= next <= @measured.size and is_spreading(@distances, @measured, start)
-    invariant every queued in @measured {
-      if next < @measured.size {
-        @distances[queued].at_most <= @distances[@measured[next]].at_most + 1
-      }
-    }
-
-    invariant every done in @measured[..next] {
-      are_within(@graph.wished_by[done], @distances[done].at_most + 1, @distances, @is_open)
-    }
-
     moves = @distances[tenant].at_most + 1
     for at, wisher in @graph.wished_by[tenant] {
-      invariant next < @measured.size and @measured[next] == tenant
       invariant is_spreading(@distances, @measured, start)
       invariant @distances[tenant].at_most + 1 == moves
       invariant every queued in @measured { @distances[queued].at_most <= moves }
@@ -378,7 +351,6 @@ fn Finder.can_return(edit self, household: Size, moves: Int) -> Bool {
   graph = @graph
   @measured.push(household)
   for at, wish in graph.wishes[household] {
-    invariant (old @measured + [household]).is_prefix_of(@measured)
     invariant every route: Route {
       if (old self).allows(route) { @allows(route) }
     }

@@ -60,7 +60,6 @@ pub fn Days.first(self) -> Date? {
 pub fn Days.is_empty(self) -> Bool {
   claim result == every date: Date { not @has(date) }
 
-  prove if @windows.size > 0 { @has(@windows[0].first) }
   @windows.is_empty()
 }
 
@@ -88,8 +87,6 @@ pub fn Days.shared_with(self, other: Days) -> Days {
 
   var windows = List<Window>(), here = 0, there = 0
   while here < @windows.size and there < other.windows.size {
-    invariant 0 <= here <= @windows.size and 0 <= there <= other.windows.size
-    invariant are_apart(windows)
     invariant every kept in windows {
       if here < @windows.size and there < other.windows.size {
         kept.last < max(@windows[here].first, other.windows[there].first)

@@ -200,17 +200,12 @@ fn share_nobody(swaps: [Swap]) -> Bool {
 
   var swap_of = Map<Size, Size>()
   for index, swap in swaps {
-    invariant points_to_own_swaps(swap_of, swaps)
     invariant every done in swaps[..index] {
       every move in done.moves { swap_of.has(move.mover) }
     }
 
     for at, move in swap.moves {
       invariant points_to_own_swaps(swap_of, swaps)
-      invariant every done in swaps[..index] {
-        every each in done.moves { swap_of.has(each.mover) }
-      }
-
       invariant every each in swap.moves[..at] { swap_of.has(each.mover) }
 
       swap_of[move.mover] = index

@@ -41,7 +41,6 @@ pub fn propose(
   proof routes.graph_has_every_circle(graph, exchange.households, earliest, max_size)
   var finder = Finder(graph, max_size), swaps = List<Swap>()
   for circle in chosen.circles.sorted_by(each => (each.date, each.members[0])) {
-    invariant finder.is_idle()
     invariant every route: Route {
       if finder.seeks(route) {
         every swap in swaps { has_fallbacks_like(swap, route) }

@@ -74,15 +74,11 @@ pub fn left_waiting(plan: Plan, graph: WishGraph) -> List<Waiting> {
   not_chosen = finder.those_in_any_circle(staying)
   if not finder.circles_among(not_chosen).is_empty() { panic("the search overlooked a circle") }
 
-  prove every route: Route {
-    if finder.seeks(route) { not route.is_among(not_chosen) }
-  }
-
+  // A circle of those who stay would have only members that are in a circle, so it was looked for.
   prove every route: Route {
     if finder.seeks(route) { not route.is_among(staying) }
   }
 
-  prove leaves_no_circle(plan)
   in_circles = Set.of(not_chosen)
   prove every household in staying {
     is_true_of(reason_for(household, graph, in_circles.has(household)), household, plan)
@@ -106,7 +102,6 @@ fn those_staying(plan: Plan) -> List<Size> {
   moving = Set.of(plan.swaps.flat_map(swap => swap.moves.map(move => move.mover)))
   prove every household: Size { moving.has(household) == plan.moves(household) }
   everybody = List.filled_by(plan.exchange.households.size, index => Size(index))
-  prove every household in 0..everybody.size { everybody.count(each => each == household) == 1 }
   everybody.filter(household => not moving.has(household))
 }
 
