@@ -23,4 +23,4 @@
 - Ids and the names of papers are compared exactly, including case and spaces.
 - A `waiting_since` in the future is accepted, and counts as the shortest wait.
 - The same input and options, including the earliest day, always give the same plan. Reordering the households may give another.
-- Circles are listed by moving day, and those still waiting by longest wait. In JSON, the reason for waiting is `no_moving_day`, `no_usable_wish`, `no_circle` or `not_chosen`.
+- Circles are listed by moving day, and those still waiting by longest wait. In JSON, the reason for waiting is `no_moving_day`, `no_usable_wish`, `no_circle` or `not_chosen`, whichever applies first.

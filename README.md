@@ -70,18 +70,31 @@ With 20 wishes each, 10,000 households take about 15 seconds, and 100,000 take a
 
 ## What's proved, and what's tested
 
-These rules are **checked on every run**, before anything is printed. It's **proved** that no plan that breaks one can pass the check:
+The proofs start from the households as they were read, and end at the report's entries, before those become text or JSON. They cover the runs that finish.
+
+These rules are **checked on every run**, before anything is printed, against the households and limits that the planner was given. It's **proved** that a plan passes the check if it keeps them, and only then:
 - Every home that's given up is taken by exactly one household, and nobody takes a home that isn't given up.
-- Nobody is in two chosen circles.
-- Each mover wished for the new home, and meets its landlord's conditions.
+- Nobody is in two chosen circles, and no home is promised in two.
+- Each mover wished for the new home, meets its landlord's conditions, and doesn't already live there.
+- A circle is a single circle within the size limit, and its moves are listed in order around it.
 - A circle's day is one that all of its members listed, and isn't before the earliest day.
-- A fallback keeps the same rules on the same day, is smaller, and has only its circle's remaining members.
+- A fallback keeps the same rules on the same day, is smaller, and has only its circle's remaining members. No member has two.
 
-It's also proved that an accepted input has no household id or home id twice.
+It's also **checked on every run** that those left waiting can't form a circle within the size limit among themselves. It's **proved** that this check misses no such circle.
 
-The rest is **only tested**, mostly against slow versions that try everything on small exchanges, and by an independent script on large ones:
-- Reading the input, and printing the checked plan.
-- The search's plans pass the check. If one didn't, the program would stop and print no plan.
-- Circles keep to the size limit, and those left waiting can't form one among themselves.
-- A fallback is offered whenever the remaining members can form one.
-- A plan that's called the best possible is, and a higher `--max-circle` never gives a worse plan.
+These are **proved**, with no check at run time:
+- Unless it says that it took a sample, the search finds every circle within the size limit.
+- If a member withdraws and some of the others can form a circle, there's a fallback for that member.
+- Everybody who doesn't move is listed as waiting exactly once, and nobody else is.
+- A household that's told that it has no moving day, no usable wish or no possible circle really has none.
+- The report's entries have the plan's dates, households, homes and choice numbers, and the planner's reasons and verdict on whether the plan is the best.
+- A list of households is accepted exactly when no household or home is listed twice, and no wish is repeated, for one's own home or for one that isn't listed.
+
+The rest is **only tested**, mostly against slow versions that try everything on exchanges of up to 30 households, and by an independent script on ones of up to 10,000:
+- Reading the JSON and the options, passing them to the planner, and printing the report, with its totals and the order of its lists.
+- The search's plans pass both checks. If one didn't, the program would stop with exit code 101 and print no plan.
+- A plan that's called the best possible is. The circles that it's chosen from are proved to be all there are, but scoring them and choosing among them are compared with every possible plan only on exchanges of up to 18 households.
+- A higher `--max-circle` never gives a worse plan.
+- The fallback that's offered is the best one, and a circle moves on the first day that its members share.
+- A household that's told that its circles' other members are needed elsewhere is in some circle.
+- Large groups favor long waiters. Where all of the longest waiters could move but compete for scarce homes, the tests ask that at least 96% of them do.
