@@ -1,6 +1,6 @@
-import random
 import ./exact
-import ./samples
+import ./exchange { Household }
+import ./samples { scarce_homes }
 
 fn improved(group: Group) -> Score {
   var selection = Selection(group)
@@ -29,26 +29,13 @@ test "it comes within 1% of the exact answers, where single swaps lose 10%" {
   expect annealed * 100 >= best * 99 and swapped * 100 <= best * 90
 }
 
-// There are 100 scarce homes, and 200 households that would swap with any of three of their
-// tenants. Half of those have waited 1,000 days, and there's a way for all of that half to move.
-fn scarce_homes(seed: Int) -> Group {
-  var rng = random.new(seed), wishes = List.filled(300, List<Int>())
-  for applicant in 100..300 {
-    for tenant in [applicant % 100, rng.below(100), rng.below(100)] {
-      wishes[applicant].push_unique(tenant)
-      wishes[tenant].push_unique(applicant)
-    }
-  }
-
-  var households = samples.wishing(wishes)
-  for applicant in 200..300 { households[applicant].waiting_since = samples.day(-1000) }
-
+fn group_of(households: List<Household>) -> Group {
   [group] = samples.groups_of(households, 2) else panic("the wishes link everybody")
   group
 }
 
 test "where homes are scarce, the longest waiters get them, although single swaps miss some" {
-  group = scarce_homes(each(0..5))
+  group = group_of(scarce_homes(each(0..5)))
 
   // The steps that the command gives 300 households.
   score = good_selection(group, 3_000_000).score
@@ -57,7 +44,7 @@ test "where homes are scarce, the longest waiters get them, although single swap
 }
 
 test "the search values a longer wait, but less than another household" {
-  scale = Scale(scarce_homes(0))
+  scale = Scale(group_of(scarce_homes(0)))
   expect scale.worth(Score { days_waited: 1 }) > 0.0
   expect scale.worth(Score { households: 1, days_waited: -1000 }) > 0.0
 }

@@ -272,3 +272,22 @@ test "exchanges of 18 households get the best of all possible plans" {
   expect outcome.is_best
   expect_right(outcome, households, max_size)
 }
+
+// The least effort stands in for a large exchange, where each household gets few draws.
+test "a long waiter gets a newcomer's place, although the sample lacks that circle" {
+  // h0 and h1 would take any of the other homes, and the rest would take either of theirs.
+  others = List.filled_by(6, at => at + 2)
+  var households = wishing([others, others] + List<List<Int>>.filled(6, [0, 1]))
+  other = each(2..7)
+  households[other].waiting_since = day(-3000)
+  households[7].waiting_since = day(-3000)
+  listed = Exchange(households)
+  moved = propose(listed, day(0), 2, least_effort).plan.swaps.flat_map(movers)
+  expect moved.sorted() == [0, 1, other, 7]
+}
+
+test "all of the longest waiters get scarce homes, where others have to make way in turn" {
+  listed = Exchange(samples.scarce_homes(each(0..5)))
+  moved = propose(listed, day(0), 2).plan.swaps.flat_map(movers)
+  expect moved.count(household => household >= 200) == 100
+}

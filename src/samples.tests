@@ -75,6 +75,23 @@ pub fn with_conditions(take households: List<Household>, seed: Int) -> List<Hous
   households
 }
 
+// There are 100 scarce homes, and 200 households that would swap with any of three of their
+// tenants. Half of those have waited 1,000 days, and there's a way for all of that half to move.
+pub fn scarce_homes(seed: Int) -> List<Household> {
+  var rng = random.new(seed), wishes = List.filled(300, List<Int>())
+  for applicant in 100..300 {
+    for tenant in [applicant % 100, rng.below(100), rng.below(100)] {
+      wishes[applicant].push_unique(tenant)
+      wishes[tenant].push_unique(applicant)
+    }
+  }
+
+  var households = wishing(wishes)
+  for applicant in 200..300 { households[applicant].waiting_since = day(-1000) }
+
+  households
+}
+
 pub fn groups_of(households: List<Household>, max_size: CircleSize) -> List<Group> {
   listed = Exchange(households)
   graph = WishGraph(listed, day(0))
