@@ -186,6 +186,7 @@ fn expect_right(outcome: Outcome, households: [Household], max_size: CircleSize)
     expect possible.any(members => is_same_circle(members, movers(swap)))
     expect swap.date == model.moving_day(households, movers(swap))
     expect_best_fallbacks(swap, households, possible)
+    expect_nobody_passed_over(movers(swap), moved, households, max_size)
   }
 
   staying =
@@ -199,6 +200,29 @@ fn expect_right(outcome: Outcome, households: [Household], max_size: CircleSize)
 fn is_same_circle(one: [Size], other: [Size]) -> Bool {
   start = other.find(one[0]) else return false
   one == other[start..] + other[..start]
+}
+
+// Putting somebody who waits anywhere in the circle, beside its members or in place of one, never
+// gives a circle that moves more households, or as many who have waited longer.
+fn expect_nobody_passed_over(
+  members: [Size],
+  moved: [Size],
+  households: [Household],
+  max_size: Int,
+) {
+  (size, waited, _, _) = model.merit(households, [members])
+  for newcomer in 0..households.size {
+    if moved.has(newcomer) { continue }
+    for at in 0..size {
+      for leavers in 0..=1 {
+        changed = members[..at] + [Size(newcomer)] + members[at + leavers..]
+        if changed.size > max_size or model.rank_total(households, changed) is none { continue }
+        if model.moving_day(households, changed) is none { continue }
+        (new_size, new_waited, _, _) = model.merit(households, [changed])
+        expect (new_size, new_waited) <= (size, waited)
+      }
+    }
+  }
 }
 
 fn expect_best_fallbacks(swap: Swap, households: [Household], possible: [List<Size>]) {

@@ -190,6 +190,28 @@ def check_waiting(entries, by_id, max_circle):
         assert (entry["reason"], entry["since"]) == (reason, by_id[name]["waiting_since"]), entry
 
 
+def check_places(report, by_id, max_circle):
+    """Checks that nobody who waits could join a circle, or take the place of a shorter waiter."""
+    days = {name: free_days(each) for name, each in by_id.items()}
+    from_home = {}
+    for circle in report["circles"]:
+        members = [by_id[move["household"]] for move in circle["moves"]]
+        for at, member in enumerate(members):
+            from_home[member["home"]["id"]] = members[at:] + members[:at]
+
+    def closes(others, last):
+        shared = functools.reduce(operator.and_, (days[each["id"]] for each in [*others, last]))
+        return shared and may_move(others[-1], last["home"]) and may_move(last, others[0]["home"])
+
+    for entry in report["waiting"]:
+        name = entry["household"]
+        for members in filter(None, map(from_home.get, by_id[name]["wishes"])):
+            if len(members) < max_circle:
+                assert not closes(members, by_id[name]), f"{name} could join a circle"
+            if members[-1]["waiting_since"] > entry["since"]:
+                assert not closes(members[:-1], by_id[name]), f"{name} was passed over"
+
+
 def check_moves(moves, date, by_id, max_circle):
     """Checks one circle or fallback, and returns its members."""
     members = [by_id[move["household"]] for move in moves]
@@ -249,6 +271,7 @@ def check(name, households, least_share, max_circle=4, is_best=False):
     waiting = [each["household"] for each in report["waiting"]]
     assert sorted(moving + waiting) == sorted(by_id), "everybody is listed exactly once"
     check_waiting(report["waiting"], by_id, max_circle)
+    check_places(report, by_id, max_circle)
     reasons = collections.Counter(each["reason"] for each in report["waiting"])
     print(f"{name}: {len(moving)} of {len(households)} move, and these wait: {dict(reasons)}")
     assert report["is_best"] == is_best
@@ -261,7 +284,7 @@ def check_long_waiters(homes):
     waiting = {each["household"] for each in check("scarce", households, 0.66, 2)["waiting"]}
     moved = sum(each["id"] not in waiting for each in households[2 * homes :])
     print(f"scarce: {moved} of the {homes} longest waiters move")
-    assert moved >= 0.96 * homes, "without regard to waiting, about 89% would"
+    assert moved == homes, "without regard to waiting, about 89% would"
 
 
 check("towns", towns(int(sys.argv[1]) if sys.argv[1:] else 10_000), 0.95)
