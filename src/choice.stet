@@ -23,20 +23,16 @@ pub data Choice { circles: List<Circle> = [], score: Score = Score {}, is_best: 
 
 // Longer circles are so many that the search can do worse with them than without. So unless the
 // answer is exact, each smaller limit is tried too, and a higher limit never gives a worse plan.
-pub fn choose(
-  graph: WishGraph,
-  max_size: CircleSize,
-  effort: Effort,
-  score_of: fn(Circle) -> Score,
-) -> Choice {
-  choice = extended(Choice {}, graph, max_size, effort, score_of)
+// `waits` has the days that each household has waited.
+pub fn choose(graph: WishGraph, max_size: CircleSize, effort: Effort, waits: [Int]) -> Choice {
+  choice = extended(Choice {}, graph, max_size, effort, waits)
   if choice.is_best or max_size == 2 { return choice }
 
-  shorter = choose(graph, max_size - 1, effort, score_of)
+  shorter = choose(graph, max_size - 1, effort, waits)
   if shorter.score <= choice.score { return choice }
 
   // A circle that's too long for `shorter` may still fit among those whom it leaves out.
-  extended(Choice { ..shorter, is_best: false }, graph, max_size, effort, score_of)
+  extended(Choice { ..shorter, is_best: false }, graph, max_size, effort, waits)
 }
 
 // Adds circles of the households that aren't moving yet, until those left over can't form one.
@@ -45,7 +41,7 @@ fn extended(
   graph: WishGraph,
   max_size: CircleSize,
   effort: Effort,
-  score_of: fn(Circle) -> Score,
+  waits: [Int],
 ) -> Choice {
   var finder = Finder(graph, max_size)
   var free = graph.everybody()
@@ -55,7 +51,7 @@ fn extended(
     if free.is_empty() { return choice }
 
     listing = finder.list_among(free, effort.limits_for(free.size))
-    choice.add_from(listing.circles, free.size, effort, score_of)
+    choice.add_from(listing.circles, free.size, effort, waits)
     if listing.is_complete { return choice }
 
     // A sample may miss circles among those who are left over, so they get another round.
@@ -71,15 +67,9 @@ fn Effort.limits_for(self, households: Size) -> Limits {
 }
 
 // `found` are the circles among `households` households.
-fn Choice.add_from(
-  edit self,
-  found: [Circle],
-  households: Size,
-  effort: Effort,
-  score_of: fn(Circle) -> Score,
-) {
+fn Choice.add_from(edit self, found: [Circle], households: Size, effort: Effort, waits: [Int]) {
   shares = max(households, full_effort_households)
-  for group in groups.split(found, score_of) {
+  for group in groups.split(found, waits) {
     size = group.household_count()
     best = exact.best_selection(group, effort.exact_steps * size / shares)
     if best is none { @is_best = false }

@@ -14,7 +14,7 @@ pub type Group {
 
 pub fn Group.household_count(self) -> Size { @candidates_of.size }
 
-pub fn split(circles: [Circle], score_of: fn(Circle) -> Score) -> List<Group> {
+pub fn split(circles: [Circle], waits: [Int]) -> List<Group> {
   var linked = graph.UnionFind.new()
   for circle in circles {
     for member in circle.members { _ = linked.union(circle.members[0], member) }
@@ -31,7 +31,7 @@ pub fn split(circles: [Circle], score_of: fn(Circle) -> Score) -> List<Group> {
       members.push(number)
     }
 
-    group.candidates.push(Candidate { circle: index, members, score: score_of(circle) })
+    group.candidates.push(Candidate { circle: index, members, score: Score.of(circle, waits) })
   }
 
   groups.values()

@@ -36,7 +36,8 @@ pub fn propose(
   }
 
   graph = WishGraph(exchange, earliest)
-  chosen = choice.choose(graph, max_size, effort, circle => Score.of(circle, exchange, earliest))
+  waits = score.waits_until(earliest, exchange)
+  chosen = choice.choose(graph, max_size, effort, waits)
 
   proof routes.graph_has_every_circle(graph, exchange.households, earliest, max_size)
   var finder = Finder(graph, max_size), swaps = List<Swap>()
@@ -47,7 +48,7 @@ pub fn propose(
       }
     }
 
-    fallbacks = fallbacks_for(circle, edit finder, each => Score.of(each, exchange, earliest))
+    fallbacks = fallbacks_for(circle, edit finder, waits)
     swaps.push(Swap { date: circle.date, moves: moves_of(circle), fallbacks })
   }
 
@@ -67,11 +68,7 @@ pub spec fn has_fallbacks_like(swap: Swap, route: Route) -> Bool {
 }
 
 // Returns, for each member, the best circle that the others can form, if there is one.
-fn fallbacks_for(
-  circle: Circle,
-  edit finder: Finder,
-  score_of: fn(Circle) -> Score,
-) -> List<Fallback> {
+fn fallbacks_for(circle: Circle, edit finder: Finder, waits: [Int]) -> List<Fallback> {
   proved require finder.is_idle()
   claim finder.is_idle()
   claim every route: Route {
@@ -85,7 +82,7 @@ fn fallbacks_for(
   inner = finder.circles_among(circle.members)
   circle.members.filter_map(without => {
     remaining = inner.filter(each => not each.members.has(without))
-    Fallback { without, moves: moves_of(try remaining.max_by(score_of)) }
+    Fallback { without, moves: moves_of(try remaining.max_by(each => Score.of(each, waits))) }
   })
 }
 

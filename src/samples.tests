@@ -4,7 +4,7 @@ import time { Date }
 import ./circles { CircleSize, Finder }
 import ./exchange { Exchange, Home, Household, Window }
 import ./groups { Group, split }
-import ./score { Score }
+import ./score { waits_until }
 import ./wishes { WishGraph }
 
 const papers: List<Text> = ["permit", "no-arrears"]
@@ -97,5 +97,5 @@ pub fn groups_of(households: List<Household>, max_size: CircleSize) -> List<Grou
   graph = WishGraph(listed, day(0))
   var finder = Finder(graph, max_size)
   found = finder.circles_among(List.filled_by(households.size, index => Size(index)))
-  split(found, circle => Score.of(circle, listed, day(0)))
+  split(found, waits_until(day(0), listed))
 }

@@ -13,13 +13,14 @@ pub data Score {
 
 pub Score is Ordered
 
-// Waits are counted up to `date`. Which date that is never changes a comparison, because waits are
-// only compared between equal numbers of households.
-pub fn Score.of(circle: Circle, exchange: Exchange, date: Date) -> Score {
-  days_waited = circle.members.sum(member => {
-    time.days_between(exchange.households[member].waiting_since, date)
-  })
+// Returns the days that each household has waited by `date`. Which date that is never changes a
+// comparison, because waits are only compared between equal numbers of households.
+pub fn waits_until(date: Date, exchange: Exchange) -> List<Int> {
+  exchange.households.map(household => time.days_between(household.waiting_since, date))
+}
 
+pub fn Score.of(circle: Circle, waits: [Int]) -> Score {
+  days_waited = circle.members.sum(member => waits[member])
   Score { households: circle.members.size, days_waited, preference: -circle.rank_total, circles: 1 }
 }
 
