@@ -14,6 +14,7 @@
 5. If someone withdraws and some of the rest of us can still form a circle, we're offered one, and it keeps rules 1 to 4.
 6. We're never all left waiting when we could form a circle among ourselves.
 7. A plan that's called the best possible is: none moves more households, or as many who have waited longer.
+8. I'm never left waiting when I could join a chosen circle that has room, or take the place in one of a household that has waited less.
 
 ## Other rules
 - A circle moves on the first day that all of its members share. Its fallbacks keep that day.

@@ -64,7 +64,7 @@ A household that leaves out a field doesn't meet a condition on it.
 
 Plans are compared by the number of households that move, then by the total days that those have waited, then by the ranks of the wishes granted, and last by having shorter circles. Each only breaks ties in those before it.
 
-Households that compete for circles form a group. Groups of up to about 20 are usually solved exactly, and sparse ones of up to 64. Larger ones are searched by simulated annealing, on a sample of the circles if there are millions, and ranks have little effect there. The output says whether the plan is the best possible or only the best found. On four generated exchanges of 500 to 2,000 households, the best found moved 93% or more of the most that any plan could.
+Households that compete for circles form a group. Groups of up to about 20 are usually solved exactly, and sparse ones of up to 64. Larger ones are searched by simulated annealing, on a sample of the circles if there are millions, and ranks have little effect there. Then those left out, longest wait first, join a circle that has room or take a shorter waiter's place, even if other members have to change circles to make way. The output says whether the plan is the best possible or only the best found. On four generated exchanges of 500 to 2,000 households, the best found moved 93% or more of the most that any plan could.
 
 With 20 wishes each, 10,000 households take about 15 seconds, and 100,000 take about 30 seconds and 700 MB. Circles of 6 take several times as long.
 
@@ -97,4 +97,5 @@ The rest is **only tested**, mostly against slow versions that try everything on
 - A higher `--max-circle` never gives a worse plan.
 - The fallback that's offered is the best one, and a circle moves on the first day that its members share.
 - A household that's told that its circles' other members are needed elsewhere is in some circle.
-- Large groups favor long waiters. Where all of the longest waiters could move but compete for scarce homes, the tests ask that at least 96% of them do.
+- Nobody is left waiting who could join a chosen circle that has room, or take the place in one of a household that has waited less.
+- Large groups favor long waiters. Where they compete for direct swaps into scarce homes and could all move, the tests ask that they all do.

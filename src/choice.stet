@@ -3,6 +3,7 @@ import ./anneal
 import ./circles { Circle, CircleSize, Finder, Limits }
 import ./exact
 import ./groups
+import ./places
 import ./score { Score }
 import ./wishes { WishGraph }
 
@@ -19,7 +20,7 @@ pub data Effort {
 const full_effort_households = 10_000
 
 // `is_best` means that no set of circles of the allowed size has a higher score.
-pub data Choice { circles: List<Circle> = [], score: Score = Score {}, is_best: Bool = true }
+pub data Choice { circles: List<Circle> = [], is_best: Bool = true }
 
 // Longer circles are so many that the search can do worse with them than without. So unless the
 // answer is exact, each smaller limit is tried too, and a higher limit never gives a worse plan.
@@ -29,13 +30,14 @@ pub fn choose(graph: WishGraph, max_size: CircleSize, effort: Effort, waits: [In
   if choice.is_best or max_size == 2 { return choice }
 
   shorter = choose(graph, max_size - 1, effort, waits)
-  if shorter.score <= choice.score { return choice }
+  if shorter.score(waits) <= choice.score(waits) { return choice }
 
   // A circle that's too long for `shorter` may still fit among those whom it leaves out.
   extended(Choice { ..shorter, is_best: false }, graph, max_size, effort, waits)
 }
 
-// Adds circles of the households that aren't moving yet, until those left over can't form one.
+// Adds circles of the households that aren't moving yet, until those left over can't form one,
+// and have no place in the circles that are chosen.
 fn extended(
   take choice: Choice,
   graph: WishGraph,
@@ -44,19 +46,33 @@ fn extended(
   waits: [Int],
 ) -> Choice {
   var finder = Finder(graph, max_size)
-  var free = graph.everybody()
   loop {
     moving = Set.of(choice.circles.flat_map(circle => circle.members))
-    free.retain(household => not moving.has(household))
+    free = graph.everybody().filter(household => not moving.has(household))
     if free.is_empty() { return choice }
 
     listing = finder.list_among(free, effort.limits_for(free.size))
     choice.add_from(listing.circles, free.size, effort, waits)
-    if listing.is_complete { return choice }
 
     // A sample may miss circles among those who are left over, so they get another round.
-    choice.is_best = false
+    if not listing.is_complete {
+      choice.is_best = false
+      continue
+    }
+
+    if choice.is_best { return choice }
+
+    // There's another round after this too, since those who lose their places may form a circle.
+    choice.circles =
+      places.with_newcomers(choice.circles, graph, max_size, waits) else return choice
   }
+}
+
+fn Choice.score(self, waits: [Int]) -> Score {
+  var total = Score {}
+  for circle in @circles { total = total.plus(Score.of(circle, waits)) }
+
+  total
 }
 
 fn Effort.limits_for(self, households: Size) -> Limits {
@@ -74,7 +90,6 @@ fn Choice.add_from(edit self, found: [Circle], households: Size, effort: Effort,
     best = exact.best_selection(group, effort.exact_steps * size / shares)
     if best is none { @is_best = false }
     selection = best else anneal.good_selection(group, effort.annealing_steps * size / shares)
-    @score = @score.plus(selection.score)
     for candidate in selection.chosen() { @circles.push(found[group.candidates[candidate].circle]) }
   }
 }

@@ -11,7 +11,7 @@ pub data Wish { tenant: Size, rank: Size }
 pub data Wisher { mover: Size, rank: Size }
 
 // Each list has an item for each household. A wish is kept only if the household qualifies for the
-// home, and shares a moving day with its tenant.
+// home, and shares a moving day with its tenant. A home's wishers are in the households' order.
 pub type WishGraph {
   pub readonly days: List<Days>,
   pub readonly wishes: List<List<Wish>>,
@@ -114,4 +114,11 @@ pub fn WishGraph.everybody(self) -> List<Size> {
   claim result.size == @wishes.size and every at, household in result { household == at }
 
   List.filled_by(@wishes.size, index => Size(index))
+}
+
+// Returns the rank of the mover's wish for the tenant's home, if that wish is usable.
+pub fn WishGraph.rank_of(self, mover: Size, tenant: Size) -> Size? {
+  wishers = @wished_by[tenant]
+  wisher = try wishers.get(wishers.partition_point(each => each.mover < mover))
+  if wisher.mover == mover { wisher.rank } else { none }
 }

@@ -1,0 +1,136 @@
+// Finds places in the chosen circles for households that are left out. Annealing can't be relied on
+// for this, since it may see only a sample of the circles, and blurs small differences in waiting.
+import ./circles { Circle, CircleSize }
+import ./wishes { WishGraph }
+
+// A step in a chain of households that make way for each other.
+data Change {
+  index: Size,     // Which of the circles changes.
+  circle: Circle,  // What it becomes, with one new member.
+  leaver: Size?,   // The member whose place is taken, unless the circle grows.
+  follows: Size?,  // The change that the new member had to leave by, unless it's the newcomer.
+}
+
+type Placer {
+  graph: read WishGraph,
+  max_size: CircleSize,
+  waits: [Int],
+  circles: List<Circle>,
+  circle_of: List<Size?>,
+  // Whether taking the household's place led nowhere. Later newcomers have waited no longer, so
+  // they needn't try it again.
+  is_stuck: List<Bool>,
+}
+
+// Lets those who wait join a circle that has room, or take the place of a shorter waiter. Other
+// members may make way for them by changing circles. It returns circles with a higher score, or
+// none if it finds no place for anyone.
+pub fn with_newcomers(
+  circles: [Circle],
+  graph: WishGraph,
+  max_size: CircleSize,
+  waits: [Int],
+) -> List<Circle>? {
+  var placer = Placer {
+    graph,
+    max_size,
+    waits,
+    circles,
+    circle_of: List<Size?>.filled(waits.size, none),
+    is_stuck: List.filled(waits.size, false),
+  }
+
+  for index, circle in circles {
+    for member in circle.members { placer.circle_of[member] = index }
+  }
+
+  left_out = graph.everybody().filter(household => placer.circle_of[household] is none)
+  var queue = Heap.of(left_out, (one, other) => waits[one] > waits[other])
+  while queue.pop((one, other) => waits[one] > waits[other]) is some(newcomer) {
+    leaver = placer.place(newcomer) else continue
+    queue.push(leaver, (one, other) => waits[one] > waits[other])
+  }
+
+  if placer.circles == circles { none } else { placer.circles }
+}
+
+// Searches breadth first for a chain of changes that brings the newcomer in, and makes them. It
+// returns the shorter waiter who is left out instead, if there is one.
+fn Placer.place(edit self, newcomer: Size) -> Size? {
+  var changes = List<Change>(), seeker = newcomer, follows: Size? = none
+
+  // Only one household may take a place in each circle, so that no chain changes a circle twice.
+  var entered = Set<Size>()
+  loop {
+    options = @changes_for(seeker, follows, entered)
+    if options.min_by(change => @loss(change)) is some(best) and @loss(best) < @waits[newcomer] {
+      @apply(best, changes)
+      return best.leaver
+    }
+
+    for option in options { _ = entered.add(option.index) }
+
+    changes.append(options)
+    next = (follows else -1) + 1
+    if next == changes.size { break }
+    seeker = changes[next].displaced()
+    follows = next
+  }
+
+  for change in changes { @is_stuck[change.displaced()] = true }
+
+  none
+}
+
+fn Change.displaced(self) -> Size { @leaver else panic("a circle that grows ends the search") }
+
+// Returns the wait of whoever is left out if a chain ends here. It's best that nobody is.
+fn Placer.loss(self, change: Change) -> Int { @waits[change.leaver else return Int.min_value()] }
+
+// Makes `last`, and the changes that lead to it.
+fn Placer.apply(edit self, last: Change, changes: [Change]) {
+  if last.leaver is some(leaver) { @circle_of[leaver] = none }
+  var change = last
+  loop {
+    for member in change.circle.members { @circle_of[member] = change.index }
+
+    @circles[change.index] = change.circle
+    change = changes[change.follows else return]
+  }
+}
+
+// Returns the ways for `seeker` to get one of its wishes, in circles that haven't been entered.
+fn Placer.changes_for(self, seeker: Size, follows: Size?, entered: Set<Size>) -> List<Change> {
+  var changes = List<Change>()
+  for wish in @graph.wishes[seeker] {
+    index = @circle_of[wish.tenant] else continue
+    if entered.has(index) { continue }
+
+    // These begin with the tenant, so they end with the rival who would have had the home.
+    at = @circles[index].members.find(wish.tenant) else panic("circle_of is up to date")
+    members = @circles[index].members[at..] + @circles[index].members[..at]
+    if members.size < @max_size and @circle_with(members, seeker) is some(circle) {
+      changes.push(Change { index, circle, leaver: none, follows })
+    }
+
+    rival = members[members.size - 1]
+    if not @is_stuck[rival] and @circle_with(members[..members.size - 1], seeker) is some(circle) {
+      changes.push(Change { index, circle, leaver: rival, follows })
+    }
+  }
+
+  changes
+}
+
+// Returns the circle of `others` followed by `last`, if they can form it.
+fn Placer.circle_with(self, others: [Size], last: Size) -> Circle? {
+  var rank_total = try @graph.rank_of(others[others.size - 1], last)
+  var mover = last, days = @graph.days[last]
+  for tenant in others {
+    rank_total += try @graph.rank_of(mover, tenant)
+    days = days.shared_with(@graph.days[tenant])
+    mover = tenant
+  }
+
+  Circle { members: others + [last], date: try days.first(), rank_total }
+}

@@ -1,0 +1,46 @@
+import ./exchange { Exchange, Household }
+import ./model
+import ./samples { day, window, wishing }
+import ./score { waits_until }
+
+// Returns each circle's members, after places have been found in the circles of `chosen`.
+fn placed(
+  households: List<Household>,
+  chosen: [List<Size>],
+  max_size: CircleSize,
+) -> List<List<Size>>? {
+  listed = Exchange(households)
+  before = chosen.map(members => Circle { members, date: day(0), rank_total: 0 })
+  after =
+    try with_newcomers(before, WishGraph(listed, day(0)), max_size, waits_until(day(0), listed))
+  for circle in after.filter(each => not before.has(each)) {
+    expect circle.date == model.moving_day(households, circle.members)
+    expect circle.rank_total == model.rank_total(households, circle.members)
+  }
+
+  after.map(circle => circle.members)
+}
+
+test "a household joins a circle if it has room, on a day that suits them all" {
+  var households = wishing([[1], [0, 2], [0]])
+  households[2].can_move = [window(9, 12)]
+  expect placed(households, [[0, 1]], 3) == [[0, 1, 2]]
+  expect placed(households, [[0, 1]], 2) is none
+}
+
+test "it isn't enough to share a day with its neighbors" {
+  var households = wishing([[1], [2], [0, 3], [0]])
+  households[1].can_move = [window(0, 5)]
+  households[3].can_move = [window(9, 12)]
+  expect placed(households, [[0, 1, 2]], 4) is none
+}
+
+test "a member makes way by changing circles, but only a shorter waiter is left out" {
+  // h4 can have h1's place if h1 takes h3's.
+  var households = wishing([[1, 4], [0, 2], [3, 1], [2], [0]])
+  households[1].waiting_since = day(-9)
+  expect placed(households, [[0, 1], [2, 3]], 2) is none
+
+  households[4].waiting_since = day(-1)
+  expect placed(households, [[0, 1], [2, 3]], 2) == [[0, 4], [2, 1]]
+}
