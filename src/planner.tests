@@ -315,3 +315,26 @@ test "all of the longest waiters get scarce homes, where others have to make way
   moved = propose(listed, day(0), 2).plan.swaps.flat_map(movers)
   expect moved.count(household => household >= 200) == 100
 }
+
+// As `scarce_homes`, but each applicant gets its home by way of a partner who has waited as long.
+// So circles are of three, nobody can take a single place in one, and it's all up to annealing.
+fn scarce_homes_for_pairs(seed: Int) -> List<Household> {
+  var households = samples.scarce_homes(seed)
+  for applicant in 100..300 {
+    partner = samples.household(applicant + 200, [])
+    households.push(Household { ..households[applicant], id: partner.id, home: partner.home })
+    households[applicant].wishes = [partner.home.id]
+  }
+
+  households
+}
+
+fn long_waiting_pairs_moved(households: List<Household>) -> Int {
+  chosen_circles(households, 3).flat_map(members => members).count(each => 200 <= each < 300)
+}
+
+test "one placeholder date doesn't cost the longest waiters their homes" {
+  var households = scarce_homes_for_pairs(0)
+  households[0].waiting_since = try each(Date.of(1, 1, 1), Date.of(9999, 12, 31))
+  expect long_waiting_pairs_moved(households) >= 98
+}
