@@ -1,3 +1,4 @@
+import random
 import ./exchange { Household }
 import ./model
 import ./samples { day, window, wishing }
@@ -337,4 +338,51 @@ test "one placeholder date doesn't cost the longest waiters their homes" {
   var households = scarce_homes_for_pairs(0)
   households[0].waiting_since = try each(Date.of(1, 1, 1), Date.of(9999, 12, 31))
   expect long_waiting_pairs_moved(households) >= 98
+}
+
+// Moves the dates before `early` further into the past, and those after `late` into the future.
+fn stretched(
+  take households: List<Household>,
+  early: Date,
+  late: Date,
+  factor: Int,
+) -> List<Household> {
+  for edit household in households {
+    since = household.waiting_since
+    beyond = time.days_between(max(early, min(since, late)), since)
+    household.waiting_since = since.plus_days(factor * beyond) else panic("it's near enough")
+  }
+
+  households
+}
+
+test "the longest waiters do as well however far apart the dates are, if they're in the same order" {
+  (early, late) = each((-1800, 0), (-2000, -200), (-1500, -500))
+  factor = each(30, 1000)
+  var before = 0, after = 0
+  for seed in 0..4 {
+    var rng = random.new(~seed), households = scarce_homes_for_pairs(seed)
+    for at in 0..300 {
+      waited = if at < 100 { rng.below(2000) } else { 1000 * (at / 200) + rng.below(1000) }
+      households[at].waiting_since = day(-waited)
+      if at >= 100 { households[at + 200].waiting_since = day(-waited) }
+    }
+
+    before += long_waiting_pairs_moved(households)
+    after += long_waiting_pairs_moved(stretched(households, day(early), day(late), factor))
+  }
+
+  expect after * 100 >= before * 99
+}
+
+test "a few extreme dates, on either side, don't cost the longest waiters their homes" {
+  seed = each(0..12)
+  var rng = random.new(~seed), households = scarce_homes_for_pairs(seed)
+  for at in 0..300 {
+    if rng.below(20) > 0 { continue }
+    days = 1000 + rng.below(700_000)
+    households[at].waiting_since = day(if at >= 200 { -days } else { days })
+  }
+
+  expect long_waiting_pairs_moved(households) >= 96
 }
