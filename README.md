@@ -98,4 +98,4 @@ The rest is **only tested**, mostly against slow versions that try everything on
 - The fallback that's offered is the best one, and a circle moves on the first day that its members share.
 - A household that's told that its circles' other members are needed elsewhere is in some circle.
 - Nobody is left waiting who could join a chosen circle that has room, or take the place in one of a household that has waited less.
-- Large groups favor long waiters. Where they compete for direct swaps into scarce homes and could all move, the tests ask that they all do.
+- Large groups favor long waiters. Where they compete for direct swaps into scarce homes and could all move, the tests ask that they all do. Where it takes circles of three, they ask for 96%, even among extreme dates.

@@ -3,7 +3,6 @@
 // a household, to get out of a dead end, and as it cools it accepts less and less.
 import random
 import ./groups { Group }
-import ./score { Score }
 import ./selection { Selection }
 
 // A temperature is a loss, in households, that's accepted about one time in three. It falls in
@@ -15,36 +14,37 @@ const tries_per_visit = 16
 // How much more the longest wait is worth than the shortest, in households.
 const waiting_worth = 0.25
 
-// Turns a change of score into one number, since annealing has to know how bad a loss is. It only
-// guides the search: the selections that it reaches are compared by their scores.
-data Scale { shortest_wait: F64, day_worth: F64 }
-
-fn Scale.new(group: Group) -> Scale {
-  waits = group.candidates.map(each => each.score.days_waited / each.score.households)
-  (some(shortest), some(longest)) = (waits.min(), waits.max()) else panic("a group has a circle")
-  Scale { shortest_wait: F64(shortest), day_worth: waiting_worth / F64(longest - shortest + 1) }
+// Gives each candidate one number, since annealing has to know how bad a loss is. It only guides
+// the search: the selections that it reaches are compared by their scores. A wait counts by how
+// many others it exceeds, and not by its days, or one extreme date would make all the rest look
+// alike.
+fn worths_of(group: Group) -> List<F64> {
+  sorted = group.waits.sorted()
+  places = group.waits.map(wait => sorted.partition_point(other => other < wait))
+  highest = places.max() else panic("a group has a circle")
+  place_worth = waiting_worth / F64(highest + 1)
+  group.candidates.map(each => {
+    F64(each.members.size) + F64(each.members.sum(member => places[member])) * place_worth
+  })
 }
 
-fn Scale.worth(self, gain: Score) -> F64 {
-  households = F64(gain.households)
-  households + (F64(gain.days_waited) - households * @shortest_wait) * @day_worth
-}
-
-type Annealer { selection: Selection, scale: Scale, rng: random.Rng }
+type Annealer { selection: Selection, worths: List<F64>, rng: random.Rng }
 
 // The result is never worse than the one from `Selection.improve` alone.
 pub fn good_selection(group: Group, steps: Int) -> Selection {
   var best = Selection(group)
   best.improve()
 
-  var annealer = Annealer { selection: best, scale: Scale(group), rng: random.new(0) }
+  var annealer = Annealer { selection: best, worths: worths_of(group), rng: random.new(0) }
   for stage in 0..stages {
     annealer.wander(first_temperature * F64(stages - stage) / F64(stages), steps / stages)
     if annealer.selection.score > best.score { best = annealer.selection }
   }
 
+  // Either may lack a household with an extreme wait, and score less for that alone.
   best.improve()
-  best
+  annealer.selection.improve()
+  if annealer.selection.score > best.score { annealer.selection } else { best }
 }
 
 // Looking at a household takes a step, and so does trying a circle.
@@ -58,7 +58,8 @@ fn Annealer.wander(edit self, temperature: F64, steps: Int) {
         if @selection.holders[household] is not none { break }
         steps_left -= 1
         candidate = candidates[@rng.below(candidates.size)]
-        worth = @scale.worth(@selection.gain(candidate))
+        var worth = @worths[candidate]
+        @selection.for_each_rival(candidate, rival => { worth -= @worths[rival] })
         if @rng.float() < (worth / temperature).exp() { @selection.swap_in(candidate) }
       }
     }

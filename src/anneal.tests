@@ -1,6 +1,6 @@
 import ./exact
-import ./exchange { Household }
 import ./samples { scarce_homes }
+import ./score { Score }
 
 fn improved(group: Group) -> Score {
   var selection = Selection(group)
@@ -29,13 +29,8 @@ test "it comes within 1% of the exact answers, where single swaps lose 10%" {
   expect annealed * 100 >= best * 99 and swapped * 100 <= best * 90
 }
 
-fn group_of(households: List<Household>) -> Group {
-  [group] = samples.groups_of(households, 2) else panic("the wishes link everybody")
-  group
-}
-
 test "where homes are scarce, the longest waiters get them, although single swaps miss some" {
-  group = group_of(scarce_homes(each(0..5)))
+  [group] = samples.groups_of(scarce_homes(each(0..5)), 2) else panic("the wishes link everybody")
 
   // The steps that the command gives 300 households.
   score = good_selection(group, 3_000_000).score
@@ -44,7 +39,11 @@ test "where homes are scarce, the longest waiters get them, although single swap
 }
 
 test "the search values a longer wait, but less than another household" {
-  scale = Scale(group_of(scarce_homes(0)))
-  expect scale.worth(Score { days_waited: 1 }) > 0.0
-  expect scale.worth(Score { households: 1, days_waited: -1000 }) > 0.0
+  // h0 can swap with h1 or h2, or be in a circle of three with the newest households.
+  var households = samples.wishing([[1, 2, 3], [0], [0], [4], [0]])
+  households[1].waiting_since = samples.day(-1)
+  households[2].waiting_since = samples.day(-1000)
+  [shorter, longer, larger] =
+    worths_of(samples.groups_of(households, 3).remove(0)) else panic("there are three circles")
+  expect shorter < longer < larger
 }

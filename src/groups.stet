@@ -10,6 +10,7 @@ pub data Candidate { circle: Size, members: List<Size>, score: Score }
 pub type Group {
   pub readonly candidates: List<Candidate> = [],
   pub readonly candidates_of: List<List<Size>> = [],  // For each household, those that it's in.
+  pub readonly waits: List<Int> = [],  // For each household, the days that it has waited.
 }
 
 pub fn Group.household_count(self) -> Size { @candidates_of.size }
@@ -26,7 +27,11 @@ pub fn split(circles: [Circle], waits: [Int]) -> List<Group> {
     var members = List<Size>()
     for member in circle.members {
       number = numbers.get_or_insert(member, group.household_count())
-      if number == group.household_count() { group.candidates_of.push([]) }
+      if number == group.household_count() {
+        group.candidates_of.push([])
+        group.waits.push(waits[member])
+      }
+
       group.candidates_of[number].push(group.candidates.size)
       members.push(number)
     }

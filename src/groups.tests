@@ -8,6 +8,7 @@ test "circles are grouped when a chain of shared households links them" {
   expect linked.candidates.map(candidate => candidate.circle) == [0, 2, 3]
   expect linked.candidates[2].members == [1, 4, 2]
   expect linked.candidates_of == [[0], [0, 2], [1, 2], [1], [2]]
+  expect linked.waits == [0, 100, 400, 500, 900]
 
   score = Score { households: 2, days_waited: 1500, circles: 1 }
   expect alone.candidates == [Candidate { circle: 1, members: [0, 1], score }]

@@ -16,15 +16,18 @@ pub fn Selection.chosen(self) -> List<Size> { Set.of(@holders.filter_map(holder 
 
 // Returns the change in the score that `swap_in` would make.
 pub fn Selection.gain(self, candidate: Size) -> Score {
-  members = @group.candidates[candidate].members[..]
   var gain = @group.candidates[candidate].score
+  @for_each_rival(candidate, rival => { gain = gain.minus(@group.candidates[rival].score) })
+  gain
+}
+
+// Visits each chosen candidate that shares a household with this one, once.
+pub fn Selection.for_each_rival(self, candidate: Size, visit: fn(Size)) {
+  members = @group.candidates[candidate].members[..]
   for at, member in members {
     holder = @holders[member] else continue
-    is_counted = members[..at].any(earlier => @holders[earlier] == holder)
-    if not is_counted { gain = gain.minus(@group.candidates[holder].score) }
+    if not members[..at].any(earlier => @holders[earlier] == holder) { visit(holder) }
   }
-
-  gain
 }
 
 // Chooses a candidate, and drops those that share a household with it.
