@@ -1,3 +1,4 @@
+import tasks
 import ./exchange { Exchange, Household }
 import ./model
 import ./samples { day, window, wishing }
@@ -94,4 +95,15 @@ test "a sample has only real circles, and leaves out no household that's in one"
   // Nothing is left over to disturb the next search.
   others = everybody.filter(household => household != 0)
   expect finder.circles_among(others).size == possible.count(members => not members.has(0))
+}
+
+test "a home that only one household wants doesn't keep the search busy" {
+  // Everybody wants every home, but only h1 wants h0's.
+  everybody = List.filled_by(120, at => at)
+  wishes = everybody.map(at => everybody.filter(other => other != at and (other > 0 or at == 1)))
+  graph = WishGraph(Exchange(wishing(wishes)), day(0))
+  tasks.isolated(limits: tasks.Limits { cpu: :total(3s) }, () => {
+    var finder = Finder(graph, 6)
+    expect finder.those_in_any_circle([0]) == [0]
+  })
 }
