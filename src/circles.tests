@@ -1,3 +1,4 @@
+import random
 import tasks
 import ./exchange { Exchange, Household }
 import ./model
@@ -105,5 +106,38 @@ test "a home that only one household wants doesn't keep the search busy" {
   tasks.isolated(limits: tasks.Limits { cpu: :total(3s) }, () => {
     var finder = Finder(graph, 6)
     expect finder.those_in_any_circle([0]) == [0]
+  })
+}
+
+// The first six households are linked at random, with each other and with two of a crowd in which
+// everybody wants every home. So the ways to and from them are narrow, and often cross.
+fn crowd_with_fringe(seed: Int) -> List<Household> {
+  var rng = random.new(seed)
+  crowd = List.filled_by(150, at => at + 6)
+  var wishes = List.filled(6, List<Int>()) + crowd.map(at => crowd.filter(other => other != at))
+  for mover in 0..8 {
+    for tenant in 0..8 {
+      if mover != tenant and rng.below(4) == 0 { wishes[mover].push_unique(tenant) }
+    }
+  }
+
+  var households = wishing(wishes)
+  for edit household in households {
+    if rng.below(4) == 0 {
+      household.can_move = [window(rng.below(10), 10 + rng.below(10))]
+    }
+  }
+
+  households
+}
+
+test "finding a few circles for each household takes little work, wherever the ways are narrow" {
+  seed = each(0..30)
+  graph = WishGraph(Exchange(crowd_with_fringe(seed)), day(0))
+  tasks.isolated(limits: tasks.Limits { cpu: :total(3s) }, () => {
+    var finder = Finder(graph, 6)
+    listing = finder.list_among(graph.everybody(), Limits { listed_each: 20, sampled_each: 20 })
+    expect Set.of(listing.circles.flat_map(circle => circle.members))
+      == Set.of(finder.those_in_any_circle(graph.everybody()))
   })
 }
