@@ -31,15 +31,21 @@ data Distance {
   closing_rank: Size? = none,  // The rank of its wish for the start's home, if it has one.
 }
 
+// A household that has `moves` moves in which to return to the start, without passing through
+// `path`. That's empty if the path makes no difference.
+data Return { household: Size, moves: Int, path: List<Size> = [] }
+
+// A way back that's `blocked` may be open to another path, and one that's `closed` isn't.
+type WayBack = open | blocked | closed
+
 // Its lists are as long as the exchange and are reused, so a search of a few households is cheap.
 pub type Finder {
   pub readonly graph: read WishGraph,
   pub readonly max_size: CircleSize,
   is_open: List<Bool>,  // Whether the household may be in the circles that are being looked for.
   distances: List<Distance>,
-  measured: List<Size> = [],  // The households whose distances have to be reset.
-  // For a household and a number of moves, the days on which it's known that it can't return.
-  dead_days: Map<(Size, Int), Days> = Map(),
+  measured: List<Size> = [],             // The households whose distances have to be reset.
+  dead_days: Map<Return, Days> = Map(),  // The days on which a return is known to be impossible.
   path: List<Size> = [],
   found: List<Circle> = [],
   rng: random.Rng,
@@ -270,7 +276,7 @@ fn Finder.try_wishes(edit self, mover: Size, days: Days, rank_total: Int, goal: 
 
     // Near the end of a circle, it's quicker to try the last moves than to look ahead.
     shared = days.shared_with(graph.days[tenant])
-    if moves <= 2 or @can_return_on(tenant, moves, shared) {
+    if moves <= 2 or @way_back(tenant, moves, shared) == :open {
       @extend_path(tenant, shared, rank_total + rank, goal)
     }
   }
@@ -373,27 +379,30 @@ fn Finder.can_return(edit self, household: Size, moves: Int) -> Bool {
   false
 }
 
-// The same, if all those moves have to be on one of `days`, which suit `household`. Without this,
-// a way back that's closed only by dates would be tried again for every path that leads to it.
-fn Finder.can_return_on(edit self, household: Size, moves: Int, days: Days) -> Bool {
+// The same, if all those moves have to be on one of `days`, which suit `household`, and can't pass
+// through anybody on the path. Without this, a way back that's closed only by dates, or by a
+// household that's already in the circle, would be tried again for every path that leads to it.
+fn Finder.way_back(edit self, household: Size, moves: Int, days: Days) -> WayBack {
   claim every route: Route {
     if (old self).allows(route) { @allows(route) }
   }
 
   claim every route: Route {
-    if (old self).allows(route)
-        and returns_within(route, household, moves)
-        and days.has(route.date) {
-      result
+    if (old self).allows(route) and days.has(route.date) {
+      fits(result, route, @path, household, moves)
     }
   }
 
-  if days.is_empty() { return false }
-  if @distances[household].closing_rank is not none { return true }
-  if @dead_days.get((household, moves)) is some(dead) and dead.covers(days) { return false }
+  if days.is_empty() { return :closed }
+  if @path.has(household) { return :blocked }
+  if @distances[household].closing_rank is not none { return :open }
+  if @is_dead(Return { household, moves }, days) { return :closed }
+  if @is_dead(Return { household, moves, path: @path }, days) { return :blocked }
 
   graph = @graph
+  var found = WayBack.closed
   for at, wish in graph.wishes[household] {
+    invariant found != :open
     invariant every route: Route {
       if (old self).allows(route) { @allows(route) }
     }
@@ -401,17 +410,24 @@ fn Finder.can_return_on(edit self, household: Size, moves: Int, days: Days) -> B
     invariant every route: Route {
       if (old self).allows(route) and days.has(route.date) {
         every tried in graph.wishes[household][..at] {
-          not returns_within(route, tried.tenant, moves - 1)
+          fits(found, route, @path, tried.tenant, moves - 1)
         }
       }
     }
 
     if not @can_return(wish.tenant, moves - 1) { continue }
-    if @can_return_on(wish.tenant, moves - 1, days.shared_with(graph.days[wish.tenant])) {
-      return true
+    match @way_back(wish.tenant, moves - 1, days.shared_with(graph.days[wish.tenant])) {
+      :open => return :open
+      :blocked => found = :blocked
+      :closed => {}
     }
   }
 
-  @dead_days.get_or_insert((household, moves), days).add(days)
-  false
+  path: List<Size> = if found == :blocked { @path } else { [] }
+  @dead_days.get_or_insert(Return { household, moves, path }, days).add(days)
+  found
+}
+
+fn Finder.is_dead(self, way: Return, days: Days) -> Bool {
+  @dead_days.get(way) is some(dead) and dead.covers(days)
 }

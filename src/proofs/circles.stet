@@ -27,10 +27,26 @@ spec fn distance_allows(distance: Distance, moves: Int, backward_moves: Int) -> 
     and (if moves == 1 { distance.closing_rank is not none })
 }
 
-spec fn dead_days_allow(dead_days: Map<(Size, Int), Days>, route: Route) -> Bool {
-  every key, dead in dead_days {
-    if returns_within(route, key.0, key.1) { not dead.has(route.date) }
+spec fn dead_days_allow(dead_days: Map<Return, Days>, route: Route) -> Bool {
+  every way, dead in dead_days {
+    if returns_after(route, way.path, way.household, way.moves) { not dead.has(route.date) }
   }
+}
+
+// The answer about this household's way back doesn't rule the route out.
+spec fn fits(answer: WayBack, route: Route, path: [Size], household: Size, moves: Int) -> Bool {
+  match answer {
+    :open => true
+    :blocked => not returns_after(route, path, household, moves)
+    :closed => not returns_within(route, household, moves)
+  }
+}
+
+// The route begins with `path`, and later returns from this household in at most `moves` moves.
+spec fn returns_after(route: Route, path: [Size], household: Size, moves: Int) -> Bool {
+  path.is_prefix_of(route.members)
+    and not path.has(household)
+    and returns_within(route, household, moves)
 }
 
 // The route leads from this household back to the start in at most `moves` moves.
