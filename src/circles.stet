@@ -323,6 +323,7 @@ fn Finder.measure_distances_to(edit self, start: Size) {
     next += 1
   }
 
+  // The search has spread as far as it should, so it has reached the last members of any circle.
   prove has_spread(@graph, @distances, @is_open, @max_size / 2)
   prove every route: Route {
     if route.is_circle_in(@graph) and is_all_open(route, @is_open) and route.members[0] == start {
