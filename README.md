@@ -64,7 +64,7 @@ A household that leaves out a field doesn't meet a condition on it.
 
 Plans are compared by the number of households that move, then by the total days that those have waited, then by the ranks of the wishes granted, and last by having shorter circles. Each only breaks ties in those before it.
 
-Households that compete for circles form a group. Groups of up to about 20 are usually solved exactly, and sparse ones of up to 64. Larger ones are searched by simulated annealing, on a sample of the circles if there are millions, and ranks have little effect there. Then those left out, longest wait first, join a circle that has room or take a shorter waiter's place, even if other members have to change circles to make way. The output says whether the plan is the best possible or only the best found. On four generated exchanges of 500 to 2,000 households, the best found moved 93% or more of the most that any plan could.
+Households that compete for circles form a group. Groups of up to about 12 are usually solved exactly, as are those of 20 with 5 wishes each, and sparser ones of up to 64. Others are searched by simulated annealing, on a sample of the circles if there are too many. Ranks have almost no effect there, so a household may get a late choice even where everybody could have had their first. Then those left out, longest wait first, join a circle that has room or take a shorter waiter's place, even if other members have to change circles to make way. The output says whether the plan is the best possible or only the best found. On four generated exchanges of 500 to 2,000 households, the best found moved 93% or more of the most that any plan could.
 
 With 20 wishes each, 10,000 households take about 15 seconds, and 100,000 take about 30 seconds and 700 MB. Circles of 6 take several times as long.
 
@@ -83,7 +83,7 @@ These rules are **checked on every run**, before anything is printed, against th
 It's also **checked on every run** that those left waiting can't form a circle within the size limit among themselves. It's **proved** that this check misses no such circle.
 
 These are **proved**, with no check at run time:
-- Unless it says that it took a sample, the search finds every circle within the size limit.
+- Unless it takes a sample, the search finds every circle within the size limit.
 - If a member withdraws and some of the others can form a circle, there's a fallback for that member.
 - Everybody who doesn't move is listed as waiting exactly once, and nobody else is.
 - A household that's told that it has no moving day, no usable wish or no possible circle really has none.
@@ -93,7 +93,7 @@ These are **proved**, with no check at run time:
 The rest is **only tested**, mostly against slow versions that try everything on exchanges of up to 30 households, and by an independent script on ones of up to 10,000:
 - Reading the JSON and the options, passing them to the planner, and printing the report, with its totals and the order of its lists.
 - The search's plans pass both checks. If one didn't, the program would stop with exit code 101 and print no plan.
-- A plan that's called the best possible is. The circles that it's chosen from are proved to be all there are, but scoring them and choosing among them are compared with every possible plan only on exchanges of up to 18 households.
+- A plan that's called the best possible is. The search for circles is proved, but not scoring them, choosing among them, or that a plan from a sample is never called the best. Plans are compared with every possible one only on exchanges of up to 18 households.
 - A higher `--max-circle` never gives a worse plan.
 - The fallback that's offered is the best one, and a circle moves on the first day that its members share.
 - A household that's told that its circles' other members are needed elsewhere is in some circle.
