@@ -1,13 +1,8 @@
 # Notes
 
 ## Open questions about the spec
-- **May two households swap directly?** The spec speaks of circles "when no two of them want a direct trade". I read that as the reason for the program and not as a ban, so a direct swap is a circle of two. Otherwise a circle of three could never have a fallback.
-- **Which comes first, helping many or helping those who have waited longest?** I put the number of households first, and waiting decides between plans that move equally many. So a long waiter whose only circle is small can lose to a larger circle, run after run.
-- **May a fallback bring in outsiders?** I decided not. It uses only the circle's remaining members, so any number of circles can fall back at once without competing for a household.
 - **How much should ranks count in a large group?** Now they only break ties between plans that move the same waits, and annealing hardly looks for those. Among 30 households that could all have had their first of about 20 choices, the average was the eighth. A further search could improve ranks among those who move, at some cost in time.
 - **Should an implausible `waiting_since` be refused?** Any date is accepted, and taken at its word. So 0001-01-01 goes to the front of the queue, and 2062 for 2026 counts as minus 35 years, which can cost a long waiter in the same circle their move. Refusing future dates would make the input's validity depend on the day of the run.
-- **May a fallback be two circles?** I kept to one, as the spec says "a smaller fallback circle". So when a circle of five or six loses a member and could split in two, only one part is offered a move.
-- **How short is "short"?** At most 4 households unless the user asks for another size, from 2 to 6.
 
 ## Rules that must always hold
 1. Every home that's given up is taken by exactly one household, and nobody takes a home that isn't given up.
@@ -20,8 +15,12 @@
 8. I'm never left waiting when I could join a chosen circle that has room, or take the place in one of a household that has waited less.
 
 ## Other rules
+- A direct swap is a circle of two.
+- A circle has at most 4 households, unless the user asks for 2 to 6.
+- The number who move comes before waiting, even if a long waiter loses to a larger circle.
+- A fallback has only its circle's remaining members, and is a single circle, even where they could form two.
 - A circle moves on the first day that all of its members share. Its fallbacks keep that day.
-- If several fallbacks are possible, the one offered is the best by the same order as plans. It covers one withdrawal, and is a single circle.
+- If several fallbacks are possible, the one offered is the best by the same order as plans. It covers one withdrawal.
 - The whole input is refused for an unknown field, an id that's listed twice, or a wish that's repeated, for one's own home or for a home that isn't listed. So to take a household off the exchange without editing others' wishes, empty its `can_move`.
 - A wish that the household doesn't qualify for isn't a mistake. It's skipped, and later wishes keep their ranks.
 - Ids and the names of papers are compared exactly, including case and spaces.

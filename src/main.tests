@@ -138,3 +138,27 @@ test "a reader that goes away ends the tool with 141" with scenarios {
     expect process.wait_for_exit(1m) == 141
   })
 }
+
+const cases = embed "../test/cases/"
+
+fn case_file(name: Str) -> [u8] {
+  (cases.first_where(each => each.0 == name) else panic("it's in test/cases")).1
+}
+
+// Runs the tool on NAME.json, in test/cases.
+fn run_case(name: Str, options: Str = "") -> CommandResult {
+  run_command("--earliest 2027-03-01 {options}", input: case_file("{name}.json"))
+}
+
+// The run prints exactly NAME.txt.
+fn expect_case(name: Str, options: Str = "") {
+  expect run_case(name, options) == CommandResult { stdout: case_file("{name}.txt").utf8_lossy() }
+}
+
+test "a better choice never costs anybody a move" with scenarios {
+  with_tool(() => expect_case("moves_before_ranks"))
+}
+
+test "a fallback is a single circle, even where the rest could form two" with scenarios {
+  with_tool(() => expect_case("split_fallback", "--max-circle 5"))
+}
