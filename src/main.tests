@@ -162,3 +162,23 @@ test "a better choice never costs anybody a move" with scenarios {
 test "a fallback is a single circle, even where the rest could form two" with scenarios {
   with_tool(() => expect_case("split_fallback", "--max-circle 5"))
 }
+
+fn refused(message: Str) -> CommandResult {
+  CommandResult { exit_code: 1, stderr: "swap-circles: {message}\n" }
+}
+
+test "a waiting date after the earliest moving day, or before 1950, is refused" with scenarios {
+  too_late = "which is after the earliest moving day, 2027-03-01"
+  with_tool(() => {
+    expect run_case("mistyped_year")
+      == refused("household Bello has waiting_since 2062-06-01, {too_late}")
+    expect run_case("future_date_no_move")
+      == refused("household Chen has waiting_since 2027-03-02, {too_late}")
+    expect run_case("before_1950", "--json")
+      == refused("household Bello has waiting_since 1949-12-31, which is before 1950-01-01")
+  })
+}
+
+test "waiting dates at both limits are accepted" with scenarios {
+  with_tool(() => expect_case("dates_at_limits"))
+}

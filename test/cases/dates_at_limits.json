@@ -1,0 +1,5 @@
+{"households": [
+  {"id": "Abbott", "people": 2, "waiting_since": "2027-03-01", "home": {"id": "Abbott home", "max_people": 4}, "wishes": ["Bello home", "Chen home"], "can_move": [{"first": "2027-03-01", "last": "2027-03-31"}]},
+  {"id": "Bello", "people": 2, "waiting_since": "2020-01-01", "home": {"id": "Bello home", "max_people": 4}, "wishes": ["Abbott home"], "can_move": [{"first": "2027-03-01", "last": "2027-03-31"}]},
+  {"id": "Chen", "people": 2, "waiting_since": "1950-01-01", "home": {"id": "Chen home", "max_people": 4}, "wishes": ["Abbott home"], "can_move": [{"first": "2027-03-01", "last": "2027-03-31"}]}
+]}

@@ -1,0 +1,10 @@
+2 of 3 households can move, in 1 circle.
+This is the best possible plan.
+
+Circle 1, moving on 2027-03-01
+  Abbott  Abbott home  -> Chen home    (choice 2)
+  Chen    Chen home    -> Abbott home  (choice 1)
+  No fallback if anyone withdraws.
+
+Still waiting
+  Bello  since 2020-01-01  could move only in circles whose other members are needed elsewhere
