@@ -75,6 +75,13 @@ spec fn indexes_homes(tenants: Map<Text, Size>, households: [Household]) -> Bool
   }) and every household in households { tenants.has(household.home.id) }
 }
 
+// Nobody has waited since before 1950, or since a day that's after `earliest`.
+pub spec fn has_possible_waits(households: [Household], earliest: Date) -> Bool {
+  every household in households {
+    household.waiting_since.year >= 1950 and household.waiting_since <= earliest
+  }
+}
+
 pub type InputError =
   | malformed(Text)
   | repeated_household(Text)

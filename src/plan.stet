@@ -4,7 +4,7 @@
 import time { Date }
 import ./circles { CircleSize }
 import ./conditions
-import ./exchange { Exchange, Household }
+import ./exchange { Exchange, Household, has_possible_waits }
 
 // The household `mover` takes the home that `tenant` gives up.
 pub data Move { mover: Size, tenant: Size }
@@ -23,6 +23,7 @@ pub type Plan {
   pub readonly swaps: List<Swap>,
 }
   claim is_valid(@swaps, @exchange.households, @earliest, @max_size)
+  claim has_possible_waits(@exchange.households, @earliest)
 
   // These follow from the rules, and say what a tenant has to fear. Nobody is sent to the home that
   // they already have, and no home is promised in two circles.
