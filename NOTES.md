@@ -2,7 +2,6 @@
 
 ## Open questions about the spec
 - **How much should ranks count in a large group?** Now they only break ties between plans that move the same waits, and annealing hardly looks for those. Among 30 households that could all have had their first of about 20 choices, the average was the eighth. A further search could improve ranks among those who move, at some cost in time.
-- **Should an implausible `waiting_since` be refused?** Any date is accepted, and taken at its word. So 0001-01-01 goes to the front of the queue, and 2062 for 2026 counts as minus 35 years, which can cost a long waiter in the same circle their move. Refusing future dates would make the input's validity depend on the day of the run.
 
 ## Rules that must always hold
 1. Every home that's given up is taken by exactly one household, and nobody takes a home that isn't given up.
@@ -13,6 +12,7 @@
 6. We're never all left waiting when we could form a circle among ourselves.
 7. A plan that's called the best possible is: none moves more households, or as many who have waited longer.
 8. I'm never left waiting when I could join a chosen circle that has room, or take the place in one of a household that has waited less.
+9. No plan is ever made from a waiting date that is after the earliest moving day or before 1950.
 
 ## Other rules
 - A direct swap is a circle of two.
@@ -24,6 +24,6 @@
 - The whole input is refused for an unknown field, an id that's listed twice, or a wish that's repeated, for one's own home or for a home that isn't listed. So to take a household off the exchange without editing others' wishes, empty its `can_move`.
 - A wish that the household doesn't qualify for isn't a mistake. It's skipped, and later wishes keep their ranks.
 - Ids and the names of papers are compared exactly, including case and spaces.
-- A `waiting_since` in the future is accepted, and counts as a negative wait, in its circle's total too.
+- Waiting dates are checked after the rest of the input, so any other mistake is reported first.
 - The same input and options, including the earliest day, always give the same plan. Reordering the households may give another.
 - Circles are listed by moving day, and those still waiting by longest wait. In JSON, the reason for waiting is `no_moving_day`, `no_usable_wish`, `no_circle` or `not_chosen`, whichever applies first.

@@ -60,6 +60,8 @@ It exits with 0 even if nobody can move, with 1 for a mistake in the input, with
 
 A household that leaves out a field doesn't meet a condition on it.
 
+Every `waiting_since` has to be from 1950-01-01 to the earliest moving day, including both, even for a household that can't move. Otherwise the whole input is refused, and the message names the first such household. Other wrong dates can't be told from true ones, so any date within those limits is taken at its word.
+
 ## How it chooses
 
 Plans are compared by the number of households that move, then by the total days that those have waited, then by the ranks of the wishes granted, and last by having shorter circles. Each only breaks ties in those before it.
@@ -89,6 +91,7 @@ These are **proved**, with no check at run time:
 - A household that's told that it has no moving day, no usable wish or no possible circle really has none.
 - The report's entries have the plan's dates, households, homes and choice numbers, and the planner's reasons and verdict on whether the plan is the best.
 - A list of households is accepted exactly when no household or home is listed twice, and no wish is repeated, for one's own home or for one that isn't listed.
+- Its waiting dates are accepted exactly when none is before 1950 or after the earliest moving day, and no plan is made from any others.
 
 The rest is **only tested**, mostly against slow versions that try everything on exchanges of up to 30 households, and by an independent script on ones of up to 10,000:
 - Reading the JSON and the options, passing them to the planner, and printing the report, with its totals and the order of its lists.

@@ -7,6 +7,8 @@ pub type Id = Text where is_printable_id(it), "can't be blank or hold control ch
 pub type People = Int where it >= 1, "must be at least 1"
 pub type Amount = Int where it >= 0, "can't be negative"
 
+const first_waiting_day = Date { year: 1950, month: 1, day: 1 }
+
 pub data Household {
   id: Id,
   people: People,
@@ -89,6 +91,8 @@ pub type InputError =
   | unknown_wish(household: Text, home: Text)
   | repeated_wish(household: Text, home: Text)
   | wish_for_own_home(Text)
+  | waits_too_early(household: Text, since: Date)
+  | waits_too_late(household: Text, since: Date, earliest: Date)
 
 pub fn InputError.message(self) -> Text {
   match self {
@@ -98,6 +102,11 @@ pub fn InputError.message(self) -> Text {
     :unknown_wish(household, home) => "household {household} wishes for {home}, which isn't listed"
     :repeated_wish(household, home) => "household {household} wishes for {home} twice"
     :wish_for_own_home(household) => "household {household} wishes for its own home"
+    :waits_too_early(household, since) =>
+      "household {household} has waiting_since {since}, which is before {first_waiting_day}"
+    :waits_too_late(household, since, earliest) =>
+      "household {household} has waiting_since {since}, "
+        + "which is after the earliest moving day, {earliest}"
   }
 }
 
@@ -152,6 +161,20 @@ fn check_wishes(household: Household, tenants: Map<Text, Size>) {
     if home == household.home.id { fail InputError.wish_for_own_home(household.id) }
     if not tenants.has(home) { fail InputError.unknown_wish(household.id, home) }
     if not seen.add(home) { fail InputError.repeated_wish(household.id, home) }
+  }
+}
+
+// Fails for the first household whose date can only be a mistake. Such a date would count in the
+// total of any circle that it's in, and so decide who else moves.
+pub fn Exchange.check_waits(self, earliest: Date) {
+  claim succeeds == has_possible_waits(@households, earliest)
+
+  for household in @households {
+    since = household.waiting_since
+    if since < first_waiting_day { fail InputError.waits_too_early(household.id, since) }
+    if since > earliest {
+      fail InputError.waits_too_late(household.id, since, earliest)
+    }
   }
 }
 

@@ -1,4 +1,5 @@
 import tasks
+import ./samples
 
 const two_households = """
   \{"households": [
@@ -61,4 +62,24 @@ test "damaged input is read or refused, and never hangs" (position: u16, new_byt
   tasks.isolated(limits: tasks.Limits { cpu: :total(1s), memory: 1 << 28 }, () => {
     _ = parse(input) catch e { expect not e.message().is_empty() }
   })
+}
+
+// Returns the message for households that have waited since these days, if nobody moves before
+// day 0.
+fn wait_refusal(dates: [Date]) -> Text {
+  households = List.filled_by(dates.size, at => {
+    Household { ..samples.household(at, []), waiting_since: dates[at] }
+  })
+
+  Exchange(households).check_waits(samples.day(0)) catch e { return e.message() }
+  "accepted"
+}
+
+test "the first impossible waiting date is named, whichever limit it passes" {
+  early = try Date.of(1, 1, 1)
+  late = samples.day(1)
+  expect wait_refusal([samples.day(0), early, late])
+    == "household h1 has waiting_since 0001-01-01, which is before 1950-01-01"
+  expect wait_refusal([samples.day(0), late, early])
+    == "household h1 has waiting_since 2027-03-02, which is after the earliest moving day, 2027-03-01"
 }

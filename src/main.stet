@@ -30,6 +30,7 @@ fn run(options: Options) -> Text {
   earliest = options.earliest else tomorrow()
   reader = io.reader_or_stdin(options.file?.path())
   listed = exchange.parse(reader.read_all())
+  listed.check_waits(earliest)
   proposals = Report(planner.propose(listed, earliest, options.max_circle))
   if options.json { proposals.to_json() } else { proposals.to_text() }
 }

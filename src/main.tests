@@ -182,3 +182,14 @@ test "a waiting date after the earliest moving day, or before 1950, is refused" 
 test "waiting dates at both limits are accepted" with scenarios {
   with_tool(() => expect_case("dates_at_limits"))
 }
+
+test "by default, the latest waiting date is tomorrow in the local time zone" with scenarios {
+  with_tool(() => {
+    for (setting, offset) in [("UTC", 0h), ("EAST-14", 14h), ("WEST+12", -12h)] {
+      for (ahead, exit_code) in [(24h, 0), (48h, 1)] {
+        input = riverside.replace("2026-08-14", "{time.date(Clock.now() + offset + ahead)}")
+        expect run_command("TZ={setting}", input).exit_code == exit_code
+      }
+    }
+  })
+}

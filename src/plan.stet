@@ -123,6 +123,7 @@ pub fn Plan.checked(
   max_size: CircleSize,
   take swaps: List<Swap>,
 ) -> Plan? {
+  proved require has_possible_waits(exchange.households, earliest)
   claim (result is not none) == is_valid(old swaps, exchange.households, earliest, max_size)
   claim if result is some(plan) {
     identical(plan.exchange, exchange)

@@ -2,7 +2,7 @@
 import time { Date }
 import ./choice { Effort }
 import ./circles { Circle, CircleSize, Finder }
-import ./exchange { Exchange }
+import ./exchange { Exchange, has_possible_waits }
 import ./plan { Fallback, Move, Plan, Swap, moves_in }
 import ./routes { Route }
 import ./score { Score }
@@ -20,6 +20,8 @@ pub fn propose(
   max_size: CircleSize,
   effort: Effort = Effort {},
 ) -> Outcome uses nothing {
+  proved require has_possible_waits(exchange.households, earliest)
+
   // So the rules that every Plan keeps are about the households and limits that were asked for.
   claim identical(result.plan.exchange, exchange)
   claim result.plan.earliest == earliest and result.plan.max_size == max_size

@@ -32,7 +32,7 @@ test "dates at the ends of the calendar work" {
   for edit household in households { household.can_move = [exchange.Window { first, last }] }
 
   households[1].waiting_since = last
-  households[2].waiting_since = first
+  households[2].waiting_since = try Date.of(1950, 1, 1)
   expect propose(Exchange(households), last, 4).plan.swaps.map(movers) == [[0, 2]]
 }
 
@@ -336,8 +336,21 @@ fn long_waiting_pairs_moved(households: List<Household>) -> Int {
 
 test "one placeholder date doesn't cost the longest waiters their homes" {
   var households = scarce_homes_for_pairs(0)
-  households[0].waiting_since = try each(Date.of(1, 1, 1), Date.of(9999, 12, 31))
+  households[0].waiting_since = try each(Date.of(1950, 1, 1), Date.of(2027, 3, 1))
   expect long_waiting_pairs_moved(households) >= 98
+}
+
+// The same, with all of the dates put off so far that waits may differ by thousands of years.
+fn long_waiting_pairs_moved_in_9999(take households: List<Household>) -> Int {
+  last = Date { year: 9999, month: 12, day: 31 }
+  for edit household in households {
+    household.can_move = [exchange.Window { first: last, last }]
+    household.waiting_since = household.waiting_since.plus_days(800_000) else panic("it fits")
+  }
+
+  listed = Exchange(households)
+  listed.check_waits(last)
+  propose(listed, last, 3).plan.swaps.flat_map(movers).count(each => 200 <= each < 300)
 }
 
 // Moves the dates before `early` further into the past, and those after `late` into the future.
@@ -369,7 +382,7 @@ test "the longest waiters do as well however far apart the dates are, if they're
     }
 
     before += long_waiting_pairs_moved(households)
-    after += long_waiting_pairs_moved(stretched(households, day(early), day(late), factor))
+    after += long_waiting_pairs_moved_in_9999(stretched(households, day(early), day(late), factor))
   }
 
   expect after * 100 >= before * 99
@@ -384,5 +397,5 @@ test "a few extreme dates, on either side, don't cost the longest waiters their 
     households[at].waiting_since = day(if at >= 200 { -days } else { days })
   }
 
-  expect long_waiting_pairs_moved(households) >= 96
+  expect long_waiting_pairs_moved_in_9999(households) >= 96
 }
