@@ -26,4 +26,5 @@
 - Ids and the names of papers are compared exactly, including case and spaces.
 - Waiting dates are checked after the rest of the input, so any other mistake is reported first.
 - The same input and options, including the earliest day, always give the same plan. Reordering the households may give another.
-- Circles are listed by moving day, and those still waiting by longest wait. In JSON, the reason for waiting is `no_moving_day`, `no_usable_wish`, `no_circle` or `not_chosen`, whichever applies first.
+- A circle is printed from its member who comes first in the input. Circles are listed by moving day, and then in the order of those members. A fallback is printed from its member who comes first in its circle, as in the owner's cases.
+- Those still waiting are listed by longest wait. In JSON, the reason for waiting is `no_moving_day`, `no_usable_wish`, `no_circle` or `not_chosen`, whichever applies first.

@@ -1,7 +1,7 @@
 // From an exchange to a plan: find the circles, choose among them, and check the result.
 import time { Date }
 import ./choice { Effort }
-import ./circles { Circle, CircleSize, Finder }
+import ./circles { Circle, CircleSize, Finder, from_lowest }
 import ./exchange { Exchange, has_possible_waits }
 import ./plan { Fallback, Move, Plan, Swap, moves_in }
 import ./routes { Route }
@@ -40,10 +40,11 @@ pub fn propose(
   graph = WishGraph(exchange, earliest)
   waits = score.waits_until(earliest, exchange)
   chosen = choice.choose(graph, max_size, effort, waits)
+  rotated = chosen.circles.map(each => Circle { ..each, members: from_lowest(each.members) })
 
   proof routes.graph_has_every_circle(graph, exchange.households, earliest, max_size)
   var finder = Finder(graph, max_size), swaps = List<Swap>()
-  for circle in chosen.circles.sorted_by(each => (each.date, each.members[0])) {
+  for circle in rotated.sorted_by(each => (each.date, each.members[0])) {
     invariant every route: Route {
       if finder.seeks(route) {
         every swap in swaps { has_fallbacks_like(swap, route) }

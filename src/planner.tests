@@ -183,8 +183,9 @@ fn expect_right(outcome: Outcome, households: [Household], max_size: CircleSize)
     expect model.merit(households, chosen) == model.best_merit(households, max_size)
   }
 
+  expect outcome.plan.swaps.map(swap => (swap.date, movers(swap)[0])).is_sorted()
   for swap in outcome.plan.swaps {
-    expect possible.any(members => is_same_circle(members, movers(swap)))
+    expect possible.has(movers(swap))  // The model's circles begin with their lowest member.
     expect swap.date == model.moving_day(households, movers(swap))
     expect_best_fallbacks(swap, households, possible)
     expect_nobody_passed_over(movers(swap), moved, households, max_size)
@@ -196,11 +197,6 @@ fn expect_right(outcome: Outcome, households: [Household], max_size: CircleSize)
     == staying
       .sorted_by(each => households[each].waiting_since)
       .map(each => (each, model.reason(households, possible, each)))
-}
-
-fn is_same_circle(one: [Size], other: [Size]) -> Bool {
-  start = other.find(one[0]) else return false
-  one == other[start..] + other[..start]
 }
 
 // Putting somebody who waits anywhere in the circle, beside its members or in place of one, never

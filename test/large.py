@@ -212,6 +212,18 @@ def check_places(report, by_id, max_circle):
                 assert not closes(members[:-1], by_id[name]), f"{name} was passed over"
 
 
+def check_order(circles, by_id):
+    """Checks that circles begin with their first member in the input, and are listed by day and
+    then by that member."""
+    position = {name: at for at, name in enumerate(by_id)}
+    keys = []
+    for circle in circles:
+        positions = [position[move["household"]] for move in circle["moves"]]
+        assert positions[0] == min(positions), circle
+        keys.append((circle["date"], positions[0]))
+    assert keys == sorted(keys), "the circles are in order"
+
+
 def check_moves(moves, date, by_id, max_circle):
     """Checks one circle or fallback, and returns its members."""
     members = [by_id[move["household"]] for move in moves]
@@ -272,6 +284,7 @@ def check(name, households, least_share, max_circle=4, is_best=False):
     assert sorted(moving + waiting) == sorted(by_id), "everybody is listed exactly once"
     check_waiting(report["waiting"], by_id, max_circle)
     check_places(report, by_id, max_circle)
+    check_order(report["circles"], by_id)
     reasons = collections.Counter(each["reason"] for each in report["waiting"])
     print(f"{name}: {len(moving)} of {len(households)} move, and these wait: {dict(reasons)}")
     assert report["is_best"] == is_best
