@@ -193,3 +193,7 @@ test "by default, the latest waiting date is tomorrow in the local time zone" wi
     }
   })
 }
+
+test "where all of 24 or 30 households could have their first choice, they do" with scenarios {
+  with_tool(() => expect_case(each("first_choices_24", "first_choices_30")))
+}
