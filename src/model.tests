@@ -78,6 +78,19 @@ pub fn best_merit(households: [Household], max_size: Int) -> (Int, Int, Int, Int
   plans.map(plan => merit(households, plan)).max() else panic("the empty plan is always there")
 }
 
+// Tries every way for all of `members` to move among themselves, in circles from `possible`, and
+// returns the lowest sum of ranks.
+pub fn lowest_rank_total(households: [Household], possible: [List<Size>], members: [Size]) -> Int? {
+  first = members.first() else return 0
+  inner = possible.filter(circle => circle.all(member => members.has(member)))
+  totals = inner.filter(circle => circle.has(first)).filter_map(circle => {
+    rest = members.filter(member => not circle.has(member))
+    (try rank_total(households, circle)) + (try lowest_rank_total(households, inner, rest))
+  })
+
+  totals.min()
+}
+
 // Why a household stays, as the JSON names it. `possible` are all the circles on the exchange.
 pub fn reason(households: [Household], possible: [List<Size>], household: Size) -> Text {
   if moving_day(households, [household]) is none { return "no_moving_day" }

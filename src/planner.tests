@@ -183,6 +183,7 @@ fn expect_right(outcome: Outcome, households: [Household], max_size: CircleSize)
     expect model.merit(households, chosen) == model.best_merit(households, max_size)
   }
 
+  expect_no_better_regrouping(chosen, households, possible)
   expect outcome.plan.swaps.map(swap => (swap.date, movers(swap)[0])).is_sorted()
   for swap in outcome.plan.swaps {
     expect possible.has(movers(swap))  // The model's circles begin with their lowest member.
@@ -197,6 +198,21 @@ fn expect_right(outcome: Outcome, households: [Household], max_size: CircleSize)
     == staying
       .sorted_by(each => households[each].waiting_since)
       .map(each => (each, model.reason(households, possible, each)))
+}
+
+fn expect_no_better_regrouping(
+  chosen: [List<Size>],
+  households: [Household],
+  possible: [List<Size>],
+) {
+  for at, one in chosen {
+    for other in chosen[..=at] {
+      together: List<List<Size>> = if one == other { [one] } else { [one, other] }
+      (_, _, preference, _) = model.merit(households, together)
+      members = together.flat_map(circle => circle)
+      expect model.lowest_rank_total(households, possible, members) == -preference
+    }
+  }
 }
 
 // Putting somebody who waits anywhere in the circle, beside its members or in place of one, never
@@ -394,4 +410,25 @@ test "a few extreme dates, on either side, don't cost the longest waiters their 
   }
 
   expect long_waiting_pairs_moved_in_9999(households) >= 96
+}
+
+// Where wishes are dense, most pairs of circles can be regrouped somehow, if their days allow it.
+test "in a crowd, no circle could get better choices alone or with one other" {
+  seed = each(0..100)
+  max_size = 2 + seed % 5
+  households = samples.random_households(seed, 14, 13 - max_size)
+  listed = Exchange(households)
+  effort = if seed % 2 == 0 { least_effort } else { Effort { exact_steps: 0, annealing_steps: 0 } }
+  expect_right(propose(listed, day(0), max_size, effort), households, max_size)
+}
+
+test "at any size, everybody gets their first choice if they all can, and that's called the best" {
+  (count, wishes_each) = each((20, 12), (70, 10), (400, 8))
+  max_size = each(2, 3, 4, 5)
+  households = samples.with_hidden_circles(count + max_size, count, wishes_each, max_size, 1)
+  listed = Exchange(households)
+  outcome = propose(listed, day(0), max_size, Effort { annealing_steps: 1_000_000 })
+  (moved, _, preference, _) = model.merit(households, outcome.plan.swaps.map(movers))
+  expect moved == households.size and -preference == moved
+  expect outcome.is_best
 }

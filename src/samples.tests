@@ -92,6 +92,33 @@ pub fn scarce_homes(seed: Int) -> List<Household> {
   households
 }
 
+// At least `count` households, who could all move in circles of 2 to `max_size`, each to one of its
+// first `worst_rank` choices. Their other wishes are random.
+pub fn with_hidden_circles(
+  seed: Int,
+  count: Size,
+  wishes_each: Size,
+  max_size: Int,
+  worst_rank: Int,
+) -> List<Household> {
+  var rng = random.new(seed), next = List<Int>()
+  while next.size < count {
+    size = 2 + rng.below(max_size - 1)
+    next.append(List.filled_by(size, at => next.size + (at + 1) % size))
+  }
+
+  numbers = List.filled_by(next.size, number => number)
+  var households = List.filled_by(next.size, number => {
+    others = numbers.filter(other => other != number and other != next[number])
+    var wishes = rng.sample(others, wishes_each - 1)
+    wishes.insert(rng.below(worst_rank), next[number])
+    household(number, wishes, days_waited: rng.below(2000))
+  })
+
+  rng.shuffle(edit households)
+  households
+}
+
 pub fn groups_of(households: List<Household>, max_size: CircleSize) -> List<Group> {
   listed = Exchange(households)
   graph = WishGraph(listed, day(0))

@@ -212,6 +212,47 @@ def check_places(report, by_id, max_circle):
                 assert not closes(members[:-1], by_id[name]), f"{name} was passed over"
 
 
+def lowest_ranks(names, ranks, days, max_circle):
+    """The lowest sum of ranks with which all of these households can move among themselves."""
+    inner = {name: [other for other in names if other in ranks[name]] for name in names}
+
+    @functools.cache
+    def rest(free):
+        if not free:
+            return 0
+        first = min(free)
+        return onward(first, first, free - {first}, days[first], 1)
+
+    def onward(first, last, free, shared, size):
+        best = ranks[last][first] + rest(free) if first in ranks[last] else math.inf
+        for tenant in inner[last] if size < max_circle else []:
+            if tenant in free and (both := shared & days[tenant]):
+                further = onward(first, tenant, free - {tenant}, both, size + 1)
+                best = min(best, ranks[last][tenant] + further)
+        return best
+
+    return rest(frozenset(names))
+
+
+def check_ranks(circles, by_id, max_circle):
+    """Checks that no circle could get better choices, alone or with one that it wishes into."""
+    days = {name: free_days(each) for name, each in by_id.items()}
+    ranks = {
+        name: {
+            tenant: by_id[name]["wishes"].index(by_id[tenant]["home"]["id"]) + 1
+            for tenant, _ in wishes
+        }
+        for name, wishes in usable_wishes(by_id.values()).items()
+    }
+    index = {move["household"]: at for at, circle in enumerate(circles) for move in circle["moves"]}
+    links = {(at, index[to]) for name, at in index.items() for to in ranks[name] if to in index}
+    for one, other in links:
+        if one <= other and (other, one) in links:
+            moves = [move for at in {one, other} for move in circles[at]["moves"]]
+            lowest = lowest_ranks([move["household"] for move in moves], ranks, days, max_circle)
+            assert lowest == sum(move["choice"] for move in moves), f"{moves} could do better"
+
+
 def check_order(circles, by_id):
     """Checks that circles begin with their first member in the input, and are listed by day and
     then by that member."""
@@ -284,6 +325,7 @@ def check(name, households, least_share, max_circle=4, is_best=False):
     assert sorted(moving + waiting) == sorted(by_id), "everybody is listed exactly once"
     check_waiting(report["waiting"], by_id, max_circle)
     check_places(report, by_id, max_circle)
+    check_ranks(report["circles"], by_id, max_circle)
     check_order(report["circles"], by_id)
     reasons = collections.Counter(each["reason"] for each in report["waiting"])
     print(f"{name}: {len(moving)} of {len(households)} move, and these wait: {dict(reasons)}")
