@@ -1,6 +1,7 @@
 // A slow and obvious version of the spec, for small exchanges from `samples`. It calls none of the
 // program's code.
 import time { Date }
+import ./circles { Circle }
 import ./exchange { Home, Household }
 import ./samples { day }
 
@@ -34,6 +35,15 @@ pub fn moving_day(households: [Household], members: [Size]) -> Date? {
   day(0).through(day(30)).first_where(date => {
     members.all(member => households[member].can_move.any(each => each.first <= date <= each.last))
   })
+}
+
+// Returns the circle of these members, with its day and ranks.
+pub fn circle_of(households: [Household], members: [Size]) -> Circle {
+  Circle {
+    members,
+    date: moving_day(households, members) else panic("they share no day"),
+    rank_total: rank_total(households, members) else panic("not a circle"),
+  }
 }
 
 // Tries every order of every few households in which each may move into the next one's home. Each
