@@ -13,13 +13,14 @@
 7. A plan that's called the best possible is: none moves more households, or as many who have waited longer.
 8. I'm never left waiting when I could join a chosen circle that has room, or take the place in one of a household that has waited less.
 9. No plan is ever made from a waiting date that is after the earliest moving day or before 1950.
+10. My circle, alone or with any one other, could never be regrouped within the size limit so that we all still move and get better choices in total.
 
 ## Other rules
 - A direct swap is a circle of two.
 - A circle has at most 4 households, unless the user asks for 2 to 6.
 - The number who move comes before waiting, even if a long waiter loses to a larger circle.
 - A fallback has only its circle's remaining members, and is a single circle, even where they could form two.
-- A circle moves on the first day that all of its members share. Its fallbacks keep that day.
+- A circle moves on the first day that all of its members share, even if they were regrouped from others. Its fallbacks keep that day.
 - If several fallbacks are possible, the one offered is the best by the same order as plans. It covers one withdrawal.
 - The whole input is refused for an unknown field, an id that's listed twice, or a wish that's repeated, for one's own home or for a home that isn't listed. So to take a household off the exchange without editing others' wishes, empty its `can_move`.
 - A wish that the household doesn't qualify for isn't a mistake. It's skipped, and later wishes keep their ranks.

@@ -3,6 +3,7 @@ import ./anneal
 import ./circles { Circle, CircleSize, Finder, Limits }
 import ./exact
 import ./groups
+import ./pairs
 import ./places
 import ./score { Score }
 import ./wishes { WishGraph }
@@ -26,14 +27,23 @@ pub data Choice { circles: List<Circle> = [], is_best: Bool = true }
 // answer is exact, each smaller limit is tried too, and a higher limit never gives a worse plan.
 // `waits` has the days that each household has waited.
 pub fn choose(graph: WishGraph, max_size: CircleSize, effort: Effort, waits: [Int]) -> Choice {
-  choice = extended(Choice {}, graph, max_size, effort, waits)
-  if choice.is_best or max_size == 2 { return choice }
+  var choice = extended(Choice {}, graph, max_size, effort, waits)
+  if choice.is_best { return choice }
 
-  shorter = choose(graph, max_size - 1, effort, waits)
-  if shorter.score(waits) <= choice.score(waits) { return choice }
+  if max_size > 2 {
+    shorter = choose(graph, max_size - 1, effort, waits)
+    if shorter.score(waits) > choice.score(waits) {
+      // A circle that's too long for `shorter` may still fit among those whom it leaves out.
+      choice = extended(Choice { ..shorter, is_best: false }, graph, max_size, effort, waits)
+    }
+  }
 
-  // A circle that's too long for `shorter` may still fit among those whom it leaves out.
-  extended(Choice { ..shorter, is_best: false }, graph, max_size, effort, waits)
+  // Regrouped circles may have places for those who wait, and then may be regrouped again.
+  while pairs.with_better_choices(choice.circles, graph, max_size, waits) is some(circles) {
+    choice = extended(Choice { circles, is_best: false }, graph, max_size, effort, waits)
+  }
+
+  choice
 }
 
 // Adds circles of the households that aren't moving yet, until those left over can't form one,
