@@ -1,7 +1,7 @@
 # Notes
 
 ## Open questions about the spec
-- **How much should ranks count in a large group?** Now they only break ties between plans that move the same waits, and annealing hardly looks for those. Among 30 households that could all have had their first of about 20 choices, the average was the eighth. A further search could improve ranks among those who move, at some cost in time.
+None.
 
 ## Rules that must always hold
 1. Every home that's given up is taken by exactly one household, and nobody takes a home that isn't given up.
@@ -20,6 +20,7 @@
 - A circle has at most 4 households, unless the user asks for 2 to 6.
 - The number who move comes before waiting, even if a long waiter loses to a larger circle.
 - A fallback has only its circle's remaining members, and is a single circle, even where they could form two.
+- If all of the households can have their first choices at once, they get them.
 - A circle moves on the first day that all of its members share, even if they were regrouped from others. Its fallbacks keep that day.
 - If several fallbacks are possible, the one offered is the best by the same order as plans. It covers one withdrawal.
 - The whole input is refused for an unknown field, an id that's listed twice, or a wish that's repeated, for one's own home or for a home that isn't listed. So to take a household off the exchange without editing others' wishes, empty its `can_move`.

@@ -15,10 +15,14 @@ pub data Effort {
   sampled_circles: Int = 2_000_000,
   exact_steps: Int = 500_000_000,
   annealing_steps: Int = 100_000_000,
+  shortlisted_wishes: Int = 50_000,
 }
 
 // A smaller exchange has no use for all of the steps, and gets the shares of one of this size.
 const full_effort_households = 10_000
+
+// Each of the several shortlists gets this many times less effort than the first search.
+const shortlist_divisor = 16
 
 // `is_best` means that no set of circles of the allowed size has a higher score.
 pub data Choice { circles: List<Circle> = [], is_best: Bool = true }
@@ -38,12 +42,50 @@ pub fn choose(graph: WishGraph, max_size: CircleSize, effort: Effort, waits: [In
     }
   }
 
-  // Regrouped circles may have places for those who wait, and then may be regrouped again.
-  while pairs.with_better_choices(choice.circles, graph, max_size, waits) is some(circles) {
-    choice = extended(Choice { circles, is_best: false }, graph, max_size, effort, waits)
-  }
+  choice = with_shortlists(choice, graph, max_size, effort.for_shortlist(), waits)
 
-  choice
+  // Regrouped circles may have places for those who wait, and then may be regrouped again.
+  loop {
+    circles = pairs.with_better_choices(choice.circles, graph, max_size)
+    choice = extended(Choice { circles, is_best: false }, graph, max_size, effort, waits)
+    if choice.circles == circles { return choice }
+  }
+}
+
+// The search for moves hardly looks at ranks, and regrouping changes only two circles at a time. So
+// this searches again with just the keenest wishes, on ever longer shortlists, and keeps whatever
+// scores higher. If everybody can have their first choice, the first shortlist has just those.
+fn with_shortlists(
+  take choice: Choice,
+  graph: WishGraph,
+  max_size: CircleSize,
+  effort: Effort,
+  waits: [Int],
+) -> Choice {
+  var length: Size = 1
+  loop {
+    // Beyond first choices it keeps to those who move, since others would seldom win on waiting.
+    households = if length == 1 { graph.everybody() } else { choice.movers() }
+    shortlist = graph.shortlisted(households, length)
+
+    // A shortlist with most of the wishes would only repeat the first search.
+    if length > 1 and 2 * shortlist.wish_count() > graph.wish_count() { return choice }
+
+    var rival = extended(Choice {}, shortlist, max_size, effort, waits)
+
+    // Where it moves most of them, the rest may fit in with later choices.
+    if 4 * rival.movers().size >= 3 * choice.movers().size {
+      rival = extended(Choice { ..rival, is_best: false }, graph, max_size, effort, waits)
+    }
+
+    choice.circles = groups.best_of_both(choice.circles, rival.circles, waits)
+
+    // A shortlist that reaches the average rank granted is unlikely to lower it.
+    length += length.ceil_div(2)
+    score = choice.score(waits)
+    wishes = length * score.households
+    if wishes >= -score.preference or wishes > effort.shortlisted_wishes { return choice }
+  }
 }
 
 // Adds circles of the households that aren't moving yet, until those left over can't form one,
@@ -57,7 +99,7 @@ fn extended(
 ) -> Choice {
   var finder = Finder(graph, max_size)
   loop {
-    moving = Set.of(choice.circles.flat_map(circle => circle.members))
+    moving = Set.of(choice.movers())
     free = graph.everybody().filter(household => not moving.has(household))
     if free.is_empty() { return choice }
 
@@ -78,11 +120,23 @@ fn extended(
   }
 }
 
+fn Choice.movers(self) -> List<Size> { @circles.flat_map(circle => circle.members) }
+
 fn Choice.score(self, waits: [Int]) -> Score {
   var total = Score {}
   for circle in @circles { total = total.plus(Score.of(circle, waits)) }
 
   total
+}
+
+fn Effort.for_shortlist(self) -> Effort {
+  Effort {
+    ..self,
+    listed_circles: @listed_circles.ceil_div(shortlist_divisor),
+    sampled_circles: @sampled_circles.ceil_div(shortlist_divisor),
+    exact_steps: @exact_steps / shortlist_divisor,
+    annealing_steps: @annealing_steps / shortlist_divisor,
+  }
 }
 
 fn Effort.limits_for(self, households: Size) -> Limits {

@@ -41,3 +41,18 @@ pub fn split(circles: [Circle], waits: [Int]) -> List<Group> {
 
   groups.values()
 }
+
+// Each list has circles that share nobody. Wherever the two overlap they form a group, and this
+// returns the better list's circles from each group. So it scores at least as high as either.
+pub fn best_of_both(ours: [Circle], theirs: [Circle], waits: [Int]) -> List<Circle> {
+  both = ours + theirs
+  split(both, waits).flat_map(group => {
+    var lead = Score {}
+    for each in group.candidates {
+      lead = if each.circle < ours.size { lead.plus(each.score) } else { lead.minus(each.score) }
+    }
+
+    kept = group.candidates.filter(each => (each.circle < ours.size) == (lead >= Score {}))
+    kept.map(each => both[each.circle])
+  })
+}

@@ -7,35 +7,32 @@ import ./wishes { WishGraph }
 type Settled {
   graph: read WishGraph,
   max_size: CircleSize,
-  waits: [Int],
   circles: List<Circle?> = [],
   circle_of: List<Size?>,
 }
 
-// Returns circles of the same households with a lower total of ranks, or none if no one or two of
-// these can be regrouped.
+// Returns circles of the same households, no one or two of which can be regrouped with a lower
+// total of ranks.
 pub fn with_better_choices(
   circles: [Circle],
   graph: WishGraph,
   max_size: CircleSize,
-  waits: [Int],
-) -> List<Circle>? {
-  var settled = Settled { graph, max_size, waits, circle_of: List<Size?>.filled(waits.size, none) }
+) -> List<Circle> {
+  var settled = Settled { graph, max_size, circle_of: List<Size?>.filled(graph.wishes.size, none) }
   var pending = circles.reversed()
   while pending.pop() is some(circle) { pending.append(settled.add_or_regroup(circle)) }
 
-  after = settled.circles.filter_map(circle => circle)
-  if after == circles { none } else { after }
+  settled.circles.filter_map(circle => circle)
 }
 
 // Adds the circle, unless it can be regrouped, alone or with a settled one. Then it removes that
 // one, and returns the new circles, which have to be tried in their turn.
 fn Settled.add_or_regroup(edit self, circle: Circle) -> List<Circle> {
-  if regrouped([circle], @graph, @max_size, @waits) is some(better) { return better }
+  if regrouped([circle], @graph, @max_size) is some(better) { return better }
 
   for index in @linked_with(circle) {
     other = @circles[index] else panic("circle_of is up to date")
-    better = regrouped([copy circle, other], @graph, @max_size, @waits) else continue
+    better = regrouped([copy circle, other], @graph, @max_size) else continue
     for member in other.members { @circle_of[member] = none }
 
     @circles[index] = none

@@ -432,3 +432,22 @@ test "at any size, everybody gets their first choice if they all can, and that's
   expect moved == households.size and -preference == moved
   expect outcome.is_best
 }
+
+test "where everybody could have one of their first three choices, they do about that well" {
+  count = each(30, 100, 300)
+  households = samples.with_hidden_circles(each(0..3), count, 12, 4, 3)
+  chosen = chosen_circles(households)
+  (moved, _, preference, _) = model.merit(households, chosen)
+  expect moved == households.size and -preference <= 3 * moved
+}
+
+test "a group gets its first choices, although others on the exchange have few wishes" {
+  var households = samples.with_hidden_circles(0, 30, 12, 3, 1)
+  count = households.size
+  for at in 0..400 {
+    households.push(samples.household(count + at, [count + (at + 1) % 400]))
+  }
+
+  (moved, _, preference, _) = model.merit(households, chosen_circles(households))
+  expect moved == count and -preference == count
+}

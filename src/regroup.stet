@@ -10,6 +10,8 @@ import ./wishes { WishGraph }
 // the part of `rank` that another regrouping might avoid.
 data Step { mover: Size, tenant: Size, rank: Int, excess: Int }
 
+// It refers to households by their positions in `members`, since choosing among circles takes time
+// in proportion to the highest number in them.
 type Search {
   graph: read WishGraph,
   max_size: CircleSize,
@@ -21,12 +23,7 @@ type Search {
 
 // Returns the best circles in which all of the same households move, if their ranks have a lower
 // total.
-pub fn regrouped(
-  circles: [Circle],
-  graph: WishGraph,
-  max_size: CircleSize,
-  waits: [Int],
-) -> List<Circle>? {
+pub fn regrouped(circles: [Circle], graph: WishGraph, max_size: CircleSize) -> List<Circle>? {
   members = circles.flat_map(circle => circle.members)
   rank_total = circles.sum(circle => circle.rank_total)
 
@@ -42,9 +39,11 @@ pub fn regrouped(
 
   for first in 0..members.size { search.extend_path(first, 0, 0, slack) }
 
-  best = best_of(search.best_orders.values(), waits)
+  best = best_of(search.best_orders.values(), members.size)
   if best.sum(circle => circle.members.size) < members.size { return none }
-  if best.sum(circle => circle.rank_total) < rank_total { best } else { none }
+  if best.sum(circle => circle.rank_total) >= rank_total { return none }
+
+  best.map(circle => Circle { ..circle, members: circle.members.map(at => members[at]) })
 }
 
 fn steps_among(members: [Size], graph: WishGraph) -> List<Step> {
@@ -93,16 +92,16 @@ fn Search.extend_path(edit self, mover: Size, before: u64, rank_total: Int, slac
 fn Search.close_path(edit self, on_path: u64, rank_total: Int) {
   if @best_orders.get(on_path) is some(known) and known.rank_total <= rank_total { return }
 
-  members = @path.map(at => @members[at])
-  var days = @graph.days[members[0]]
-  for member in members[1..] { days = days.shared_with(@graph.days[member]) }
+  var days = @graph.days[@members[@path[0]]]
+  for at in @path[1..] { days = days.shared_with(@graph.days[@members[at]]) }
 
   date = days.first() else return
-  @best_orders[on_path] = Circle { members, date, rank_total }
+  @best_orders[on_path] = Circle { members: @path, date, rank_total }
 }
 
-fn best_of(found: [Circle], waits: [Int]) -> List<Circle> {
-  groups.split(found, waits).flat_map(group => {
+// Waiting makes no difference, since all of the members have to move.
+fn best_of(found: [Circle], members: Size) -> List<Circle> {
+  groups.split(found, List.filled(members, 0)).flat_map(group => {
     best = exact.best_selection(group, Int.max_value()) else panic("two circles have few members")
     best.chosen().map(candidate => found[group.candidates[candidate].circle])
   })

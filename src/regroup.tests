@@ -11,7 +11,7 @@ fn regrouping(
 ) -> List<List<Size>>? {
   graph = WishGraph(Exchange(households), day(0))
   before = chosen.map(members => model.circle_of(households, members))
-  after = try regrouped(before, graph, max_size, households.map(_ => 0))
+  after = try regrouped(before, graph, max_size)
   expect after == after.map(circle => model.circle_of(households, circle.members))
   after.map(circle => circle.members).sorted()
 }

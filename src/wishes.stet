@@ -122,3 +122,36 @@ pub fn WishGraph.rank_of(self, mover: Size, tenant: Size) -> Size? {
   wisher = try wishers.get(wishers.partition_point(each => each.mover < mover))
   if wisher.mover == mover { wisher.rank } else { none }
 }
+
+// Returns the graph of just the keenest wishes between `households`: each one's first `length`,
+// and for each home, up to `length` that rank it higher than the rest do. Without the latter,
+// nobody would be left to take a home that isn't popular.
+pub fn WishGraph.shortlisted(self, households: [Size], length: Size) -> WishGraph {
+  var is_listed = List.filled(@wishes.size, false)
+  for household in households { is_listed[household] = true }
+
+  cutoffs = @wished_by.map(wishers => {
+    ranks = wishers.filter(wisher => is_listed[wisher.mover]).map(wisher => wisher.rank)
+    ranks.sorted().get(length) else Int.max_value()
+  })
+
+  var wishes = List.filled(@wishes.size, List<Wish>())
+  var wished_by = List.filled(@wishes.size, List<Wisher>())
+  for mover, own in @wishes {
+    invariant wishes.size == @wishes.size and mirrors(wished_by, wishes)
+
+    if not is_listed[mover] { continue }
+    for at, wish in own.filter(each => is_listed[each.tenant]) {
+      invariant wishes.size == @wishes.size and mirrors(wished_by, wishes)
+
+      if at < length or wish.rank < cutoffs[wish.tenant] {
+        wishes[mover].push(wish)
+        wished_by[wish.tenant].push(Wisher { mover, rank: wish.rank })
+      }
+    }
+  }
+
+  WishGraph { days: @days, wishes, wished_by }
+}
+
+pub fn WishGraph.wish_count(self) -> Int { @wishes.sum(own => own.size) }
