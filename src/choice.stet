@@ -48,8 +48,12 @@ pub fn choose(graph: WishGraph, max_size: CircleSize, effort: Effort, waits: [In
   loop {
     circles = pairs.with_better_choices(choice.circles, graph, max_size)
     choice = extended(Choice { circles, is_best: false }, graph, max_size, effort, waits)
-    if choice.circles == circles { return choice }
+    if choice.circles == circles { break }
   }
+
+  // Only one plan moves every household to its first choice, and no other can match it.
+  score = choice.score(waits)
+  Choice { ..choice, is_best: score.households == waits.size and -score.preference == waits.size }
 }
 
 // The search for moves hardly looks at ranks, and regrouping changes only two circles at a time. So

@@ -118,6 +118,13 @@ test "a plan for a large group isn't called the best" {
   expect not propose(Exchange(households), day(0), 4).is_best
 }
 
+// Every household on the exchange moves, and each to its first choice.
+fn has_only_first_choices(outcome: Outcome, households: [Household]) -> Bool {
+  moves = outcome.plan.swaps.flat_map(swap => swap.moves)
+  moves.size == households.size
+    and moves.all(move => households[move.mover].wishes[0] == households[move.tenant].home.id)
+}
+
 const least_effort = Effort {
   listed_circles: 1,
   sampled_circles: 1,
@@ -135,7 +142,7 @@ test "even with the least effort, those left over can't form a circle, and are t
   outcome = propose(listed, day(0), 4, least_effort)
   moved = outcome.plan.swaps.flat_map(movers)
   expect model.circles(households, 4).all(members => members.any(member => moved.has(member)))
-  expect outcome.is_best == moved.is_empty()
+  expect outcome.is_best == (moved.is_empty() or has_only_first_choices(outcome, households))
 
   in_circles = model.circles(households, 4).flat_map(members => members)
   expect (moved + outcome.waiting.map(each => each.household)).sorted()
@@ -450,4 +457,10 @@ test "a group gets its first choices, although others on the exchange have few w
 
   (moved, _, preference, _) = model.merit(households, chosen_circles(households))
   expect moved == count and -preference == count
+}
+
+test "first choices aren't called the best while somebody waits, who might have moved" {
+  listed = Exchange(wishing([[1], [0, 2], [1]]))
+  outcome = propose(listed, day(0), 4, least_effort)
+  expect outcome.plan.swaps.map(movers) == [[0, 1]] and not outcome.is_best
 }

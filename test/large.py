@@ -95,6 +95,16 @@ def planted(count):
     ]
 
 
+def first_choices(count):
+    """Towns in which everybody could have their first choice, in circles of two."""
+    households = []
+    for number in range(count):
+        start = number - number % TOWN_SIZE
+        town = rng.sample(range(start, start + TOWN_SIZE), 20)
+        households.append(household(number, [number ^ 1, *town]))
+    return households
+
+
 def everybody_wants_everything(count):
     return [household(number, range(count)) for number in range(count)]
 
@@ -349,3 +359,5 @@ check("ladder", ladder(), 0, max_circle=6, is_best=True)
 check("strict towns", strict_towns(2000), 0.62)
 check("strict towns, long circles", strict_towns(1000), 0.72, max_circle=6)
 check_long_waiters(700)
+circles = check("first choices", first_choices(2000), 1, is_best=True)["circles"]
+assert all(move["choice"] == 1 for circle in circles for move in circle["moves"])
