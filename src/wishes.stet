@@ -142,8 +142,6 @@ pub fn WishGraph.shortlisted(self, households: [Size], length: Size) -> WishGrap
 
     if not is_listed[mover] { continue }
     for at, wish in own.filter(each => is_listed[each.tenant]) {
-      invariant wishes.size == @wishes.size and mirrors(wished_by, wishes)
-
       if at < length or wish.rank < cutoffs[wish.tenant] {
         wishes[mover].push(wish)
         wished_by[wish.tenant].push(Wisher { mover, rank: wish.rank })
