@@ -20,7 +20,7 @@ None.
 - A circle has at most 4 households, unless the user asks for 2 to 6.
 - The number who move comes before waiting, even if a long waiter loses to a larger circle.
 - A fallback has only its circle's remaining members, and is a single circle, even where they could form two.
-- If all of the households can have their first choices at once, they get them, and the plan is called the best possible. Somebody who can't move, or a first wish that's skipped, rules that shortcut out.
+- If all of the households can have their first choices at once, they get them, and the plan is called the best possible. That means every household in the input, and the first wish that it listed.
 - A circle moves on the first day that all of its members share, even if they were regrouped from others. Its fallbacks keep that day.
 - If several fallbacks are possible, the one offered is the best by the same order as plans. It covers one withdrawal.
 - The whole input is refused for an unknown field, an id that's listed twice, or a wish that's repeated, for one's own home or for a home that isn't listed. So to take a household off the exchange without editing others' wishes, empty its `can_move`.

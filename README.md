@@ -66,9 +66,15 @@ Every `waiting_since` has to be from 1950-01-01 to the earliest moving day, incl
 
 Plans are compared by the number of households that move, then by the total days that those have waited, then by the ranks of the wishes granted, and last by having shorter circles. Each only breaks ties in those before it.
 
-Households that compete for circles form a group. Groups of up to about 12 are usually solved exactly, as are those of 20 with 5 wishes each, and sparser ones of up to 64. Others are searched by simulated annealing, on a sample of the circles if there are too many. Ranks have almost no effect there, so a household may get a late choice even where everybody could have had their first. Then those left out, longest wait first, join a circle that has room or take a shorter waiter's place, even if other members have to change circles to make way. The output says whether the plan is the best possible or only the best found. On four generated exchanges of 500 to 2,000 households, the best found moved 93% or more of the most that any plan could.
+Households that compete for circles form a group. Groups of up to about 12 are usually solved exactly, as are those of 20 with 5 wishes each, and sparser ones of up to 64. Others are searched by simulated annealing, on a sample of the circles if there are too many. Then those left out, longest wait first, join a circle that has room or take a shorter waiter's place, even if other members have to change circles to make way. On four generated exchanges of 500 to 2,000 households, the best found moved 93% or more of the most that any plan could.
 
-With 20 wishes each, 10,000 households take about 15 seconds, and 100,000 take about 30 seconds and 700 MB. Circles of 6 take several times as long.
+Then it looks for better choices. It searches again among just the keenest wishes, and keeps what does better by the order above. If everybody can have their first choice at once, this finds that plan, at any size. Last, it regroups circles until the members of no one or two of them could all move with a lower total of choice numbers.
+
+That helps most where wishes are dense: among 100 households with 20 random wishes each, the average goes from the tenth choice to about the fourth. In towns of 500 with as many wishes it stays near the tenth, since nearly any other circles would cost somebody a move.
+
+The output says whether the plan is the best possible or only the best found. It's called the best if every group was solved exactly, or if every household moves to its first choice.
+
+With 20 wishes each, 10,000 households take about 15 seconds, and 100,000 take about 30 seconds and 700 MB. Circles of 6 take several times as long. Where wishes are dense, up to about half of the time goes on better choices.
 
 ## What's proved, and what's tested
 
@@ -97,8 +103,10 @@ The rest is **only tested**, mostly against slow versions that try everything on
 - Reading the JSON and the options, passing them to the planner, and printing the report, with its totals and the order of its lists.
 - The search's plans pass both checks. If one didn't, the program would stop with exit code 101 and print no plan.
 - A plan that's called the best possible is. The search for circles is proved, but not scoring them, choosing among them, or that a plan from a sample is never called the best. Plans are compared with every possible one only on exchanges of up to 18 households.
+- No circle, alone or with any one other, could be regrouped so that all of them still move with a lower total of choice numbers.
+- If everybody can have their first choice at once, they do, and the plan is called the best possible.
 - A higher `--max-circle` never gives a worse plan.
 - The fallback that's offered is the best one, and a circle moves on the first day that its members share.
 - A household that's told that its circles' other members are needed elsewhere is in some circle.
 - Nobody is left waiting who could join a chosen circle that has room, or take the place in one of a household that has waited less.
-- Large groups favor long waiters. Where they compete for direct swaps into scarce homes and could all move, the tests ask that they all do. Where it takes circles of three, they ask for 96%, even among extreme dates.
+- Large groups favor long waiters. Where they compete for direct swaps into scarce homes and could all move, the tests ask that they all do. Where it takes circles of three, they ask for 96%, even among dates that are centuries apart.
