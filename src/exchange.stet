@@ -39,14 +39,19 @@ pub data Home {
 // The days from `first` to `last`, including both.
 pub data Window { first: Date, last: Date } where first <= last, "ends before it starts"
 
-data Document { households: List<Household> }
+// Wishes may still name `homes_gone`, which have left the exchange.
+data Document { households: List<Household>, homes_gone: List<Id> = [] }
 
 Document is Json
 
 // The rest of the program refers to a household, and to its home, by its index in `households`.
-pub type Exchange { pub readonly households: List<Household>, tenants: Map<Text, Size> }
+pub type Exchange {
+  pub readonly households: List<Household>,
+  homes_gone: List<Id>,
+  tenants: Map<Text, Size>,
+}
   claim has_no_repeats(@households)
-  claim every household in @households { has_sound_wishes(household, @households) }
+  claim every household in @households { has_sound_wishes(household, @households, @homes_gone) }
   claim indexes_homes(@tenants, @households)
 
 // No household and no home is listed twice, so different indexes mean different ones.
@@ -58,11 +63,11 @@ spec fn has_no_repeats(households: [Household]) -> Bool {
   }
 }
 
-// Each wish is for somebody else's home on the exchange, and none is repeated.
-spec fn has_sound_wishes(household: Household, households: [Household]) -> Bool {
+// Each wish is for somebody else's home on the exchange, or one that's gone, and none is repeated.
+spec fn has_sound_wishes(household: Household, households: [Household], gone: [Id]) -> Bool {
   every at, home in household.wishes {
     home != household.home.id
-      and is_listed(home, households)
+      and (is_listed(home, households) or gone.has(home))
       and not household.wishes[..at].has(home)
   }
 }
@@ -88,6 +93,7 @@ pub type InputError =
   | malformed(Text)
   | repeated_household(Text)
   | repeated_home(Text)
+  | gone_but_listed(Text)
   | unknown_wish(household: Text, home: Text)
   | repeated_wish(household: Text, home: Text)
   | wish_for_own_home(Text)
@@ -99,6 +105,7 @@ pub fn InputError.message(self) -> Text {
     :malformed(reason) => reason
     :repeated_household(id) => "household {id} is listed twice"
     :repeated_home(id) => "home {id} is listed by two households"
+    :gone_but_listed(id) => "home {id} is in homes_gone, but is still listed"
     :unknown_wish(household, home) => "household {household} wishes for {home}, which isn't listed"
     :repeated_wish(household, home) => "household {household} wishes for {home} twice"
     :wish_for_own_home(household) => "household {household} wishes for its own home"
@@ -122,13 +129,17 @@ fn is_in_order(low: Amount?, high: Amount?) -> Bool {
 pub fn parse(input: [u8]) -> Exchange {
   document = json.decode_strict<Document>(input) catch e { fail InputError.malformed("{e}") }
 
-  Exchange.new(document.households)
+  Exchange.new(document.households, document.homes_gone)
 }
 
-pub fn Exchange.new(take households: List<Household>) -> Exchange {
+pub fn Exchange.new(take households: List<Household>, homes_gone: [Id] = []) -> Exchange {
   claim succeeds
     == (has_no_repeats(old households)
-      and every household in old households { has_sound_wishes(household, old households) })
+      and (every home in homes_gone { not is_listed(home, old households) })
+      and every household in old households {
+        has_sound_wishes(household, old households, homes_gone)
+      })
+
   claim if succeeds { result.households == old households }
 
   var ids = Set<Text>(), tenants = Map<Text, Size>()
@@ -146,20 +157,31 @@ pub fn Exchange.new(take households: List<Household>) -> Exchange {
     tenants[household.home.id] = index
   }
 
-  for household in households { check_wishes(household, tenants) }
+  var gone = Set<Text>()
+  for home in homes_gone {
+    if tenants.has(home) { fail InputError.gone_but_listed(home) }
+    _ = gone.add(home)
+  }
 
-  Exchange { households, tenants }
+  for household in households { check_wishes(household, tenants, gone) }
+
+  Exchange { households, homes_gone, tenants }
 }
 
-fn check_wishes(household: Household, tenants: Map<Text, Size>) {
+fn check_wishes(household: Household, tenants: Map<Text, Size>, gone: Set<Text>) {
   claim succeeds == every at, home in household.wishes {
-    home != household.home.id and tenants.has(home) and not household.wishes[..at].has(home)
+    home != household.home.id
+      and (tenants.has(home) or gone.has(home))
+      and not household.wishes[..at].has(home)
   }
 
   var seen = Set<Str>()
   for home in household.wishes {
     if home == household.home.id { fail InputError.wish_for_own_home(household.id) }
-    if not tenants.has(home) { fail InputError.unknown_wish(household.id, home) }
+    if not tenants.has(home) and not gone.has(home) {
+      fail InputError.unknown_wish(household.id, home)
+    }
+
     if not seen.add(home) { fail InputError.repeated_wish(household.id, home) }
   }
 }
@@ -178,11 +200,13 @@ pub fn Exchange.check_waits(self, earliest: Date) {
   }
 }
 
-// Returns the household that lives in a home that somebody wishes for.
-pub fn Exchange.tenant_of(self, home: Str) -> Size {
-  proved require is_listed(home, @households)
+// Returns the household that lives in the home, or none if the home isn't listed.
+pub fn Exchange.tenant_of(self, home: Str) -> Size? {
   claim never panics
-  claim result < @households.size and @households[result].home.id == home
+  claim (result is not none) == is_listed(home, @households)
+  claim if result is some(tenant) {
+    tenant < @households.size and @households[tenant].home.id == home
+  }
 
-  @tenants.get(home) else panic("every wish is for a listed home")
+  @tenants.get(home)
 }

@@ -35,6 +35,25 @@ test "ids and wishes have to fit together" {
   expect refusal(`["oak"]`, `["elm"]`) == "household ada wishes for its own home"
 }
 
+// The same, where ada has these wishes and these homes are gone.
+fn gone_refusal(wishes: Str, gone: Str) -> Text {
+  input = two_households
+    .replace(`["oak"]`, wishes)
+    .replace(`"households"`, "\"homes_gone\": {gone}, \"households\"")
+  _ = parse(input) catch e { return e.message() }
+  "accepted"
+}
+
+test "a wish may name a home that's gone, and a listed home can't be gone" {
+  expect gone_refusal(`["ash", "oak"]`, each(`["ash"]`, `["ash", "yew", "ash"]`)) == "accepted"
+  expect gone_refusal(`["oak"]`, `["ash", "elm"]`)
+    == "home elm is in homes_gone, but is still listed"
+  expect gone_refusal(`["ash"]`, `["yew"]`) == "household ada wishes for ash, which isn't listed"
+  expect gone_refusal(`["ash", "ash"]`, `["ash"]`) == "household ada wishes for ash twice"
+  expect gone_refusal(`["oak"]`, `[" "]`)
+    == `"homes_gone[0]": can't be blank or hold control characters`
+}
+
 test "ids that differ in case or spaces are different" {
   expect refusal(`"ben"`, each(`"Ada"`, `"ada "`)) == "accepted"
   expect refusal(`["oak"]`, `["Oak"]`) == "household ada wishes for Oak, which isn't listed"

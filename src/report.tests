@@ -49,6 +49,13 @@ test "a choice is the wish's place in the list, counting wishes that were skippe
     == MoveEntry { household: "h0", from: "home0", to: "home3", choice: 3 }
 }
 
+test "a wish for a home that's gone is skipped, and later wishes keep their ranks" {
+  listed = Exchange(samples.wishing([[9, 1], [0], [9]]), ["home9"])
+  report = Report(planner.propose(listed, day(0), 4))
+  expect report.circles[0].moves.map(move => move.choice) == [2, 1]
+  expect report.waiting.map(each => each.reason) == [:no_usable_wish]
+}
+
 test "where every member has a fallback, each is printed and none is denied" {
   listed = Exchange(samples.wishing([[1, 2], [2, 0], [0, 1]]))
   expect Report(planner.propose(listed, day(0), 4)).to_text() == """

@@ -99,7 +99,7 @@ pub fn WishGraph.new(exchange: Exchange, earliest: Date) -> WishGraph {
         earliest,
       )
 
-      tenant = exchange.tenant_of(home)
+      tenant = exchange.tenant_of(home) else continue  // The home is gone.
       if not conditions.qualifies(household, households[tenant].home) { continue }
       if days[mover].shared_with(days[tenant]).is_empty() { continue }
       wishes[mover].push(Wish { tenant, rank: position + 1 })
