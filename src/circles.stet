@@ -12,7 +12,7 @@ pub type CircleSize = Int where 2 <= it <= 6
 // Each member moves into the home of the next one, and the last into the home of the first.
 pub data Circle {
   members: List<Size>,
-  date: Date,       // The first day on which they can all move.
+  date: Date,       // The first day on which they can all move, unless they agreed on another.
   rank_total: Int,  // The sum of the ranks of the wishes that it grants.
 }
 

@@ -57,6 +57,12 @@ pub fn Days.first(self) -> Date? {
   @windows.first()?.first
 }
 
+pub fn Days.contains(self, date: Date) -> Bool {
+  claim result == @has(date)
+
+  @windows.any(window => window.first <= date <= window.last)
+}
+
 pub fn Days.is_empty(self) -> Bool {
   claim result == every date: Date { not @has(date) }
 

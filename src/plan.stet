@@ -9,6 +9,9 @@ import ./exchange { Exchange, Household, has_possible_waits }
 // The household `mover` takes the home that `tenant` gives up.
 pub data Move { mover: Size, tenant: Size }
 
+// Whether a circle was agreed in an earlier round, is a fallback of one that was, or is neither.
+pub type Status = kept | fallback | new
+
 // A circle, as the moves that it makes on one day.
 pub data Swap { date: Date, moves: List<Move>, fallbacks: List<Fallback> = [] }
 

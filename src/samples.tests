@@ -1,6 +1,7 @@
 // Made-up households for the other tests.
 import random
 import time { Date }
+import ./agreed { Agreement, Promise, Ring }
 import ./circles { CircleSize, Finder }
 import ./exchange { Exchange, Home, Household, Window }
 import ./groups { Group, split }
@@ -31,6 +32,21 @@ pub fn household(number: Int, wishes: [Int], days_waited: Int = 0) -> Household 
 // Returns a household for each list of wishes.
 pub fn wishing(wishes: [List<Int>]) -> List<Household> {
   List.filled_by(wishes.size, number => household(number, wishes[number]))
+}
+
+fn ring(members: [Int]) -> Ring {
+  promises = List.filled_by(members.size, at => Promise {
+    household: "h{members[at]}",
+    from: "home{members[at]}",
+    to: "home{members[(at + 1) % members.size]}",
+  })
+
+  Ring.of(promises) else panic("tests agree on circles of 2 to 6")
+}
+
+// The households with these numbers agreed that each would take the next one's home.
+pub fn agreement(members: [Int], offset: Int = 0, fallbacks: [List<Int>] = []) -> Agreement {
+  Agreement { date: day(offset), ring: ring(members), fallbacks: fallbacks.map(each => ring(each)) }
 }
 
 // Sizes, dates and waits are drawn from a few values, so that they often clash or tie.
