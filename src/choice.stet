@@ -27,10 +27,30 @@ const shortlist_divisor = 16
 // `is_best` means that no set of circles of the allowed size has a higher score.
 pub data Choice { circles: List<Circle> = [], is_best: Bool = true }
 
+// Chooses among those who aren't in the `carried` circles, as if they were the whole exchange.
+// `waits` has the days that each household has waited.
+pub fn choose_around(
+  carried: [Circle],
+  graph: WishGraph,
+  max_size: CircleSize,
+  effort: Effort,
+  waits: [Int],
+) -> Choice {
+  if carried.is_empty() { return choose(graph, max_size, effort, waits) }  // This saves a copy.
+
+  taken = Set.of(carried.flat_map(circle => circle.members))
+  others = graph.everybody().filter(household => not taken.has(household))
+  var choice = choose(graph.among(others), max_size, effort, others.map(other => waits[other]))
+  for edit circle in choice.circles {
+    circle.members = circle.members.map(number => others[number])
+  }
+
+  choice
+}
+
 // Longer circles are so many that the search can do worse with them than without. So unless the
 // answer is exact, each smaller limit is tried too, and a higher limit never gives a worse plan.
-// `waits` has the days that each household has waited.
-pub fn choose(graph: WishGraph, max_size: CircleSize, effort: Effort, waits: [Int]) -> Choice {
+fn choose(graph: WishGraph, max_size: CircleSize, effort: Effort, waits: [Int]) -> Choice {
   var choice = extended(Choice {}, graph, max_size, effort, waits)
   if choice.is_best { return choice }
 

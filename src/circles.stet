@@ -7,7 +7,9 @@ import ./days { Days }
 import ./routes { Route }
 import ./wishes { Wish, WishGraph, Wisher, has_wish }
 
-pub type CircleSize = Int where 2 <= it <= 6
+pub const largest_circle = 6
+
+pub type CircleSize = Int where 2 <= it <= largest_circle
 
 // Each member moves into the home of the next one, and the last into the home of the first.
 pub data Circle {

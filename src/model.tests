@@ -1,6 +1,7 @@
 // A slow and obvious version of the spec, for small exchanges from `samples`. It calls none of the
 // program's code.
 import time { Date }
+import ./agreed { Agreement, Promise }
 import ./circles { Circle }
 import ./exchange { Home, Household }
 import ./samples { day }
@@ -31,10 +32,12 @@ pub fn rank_total(households: [Household], members: [Size]) -> Int? {
   total
 }
 
+fn suits(households: [Household], members: [Size], date: Date) -> Bool {
+  members.all(member => households[member].can_move.any(each => each.first <= date <= each.last))
+}
+
 pub fn moving_day(households: [Household], members: [Size]) -> Date? {
-  day(0).through(day(30)).first_where(date => {
-    members.all(member => households[member].can_move.any(each => each.first <= date <= each.last))
-  })
+  day(0).through(day(30)).first_where(date => suits(households, members, date))
 }
 
 // Returns the circle of these members, with its day and ranks.
@@ -112,4 +115,48 @@ pub fn reason(households: [Household], possible: [List<Size>], household: Size) 
 
   if not has_usable_wish { return "no_usable_wish" }
   if possible.any(members => members.has(household)) { "not_chosen" } else { "no_circle" }
+}
+
+// Returns the members of the circle or fallback, from the lowest, if it stands.
+fn standing(households: [Household], promises: [Promise]) -> List<Size>? {
+  var next = Map<Size, Size>()
+  for promise in promises {
+    mover = try households.find_where(
+      each => each.id == promise.household and each.home.id == promise.from
+    )
+    next[mover] = try households.find_where(each => each.home.id == promise.to)
+  }
+
+  var members: List<Size> = [try next.keys().min()]
+  while members.size < promises.size { members.push(try next.get(members[members.size - 1])) }
+
+  if rank_total(households, members) is none or moving_day(households, members) is none {
+    return none
+  }
+
+  members
+}
+
+// Returns the status, the members and the day of what's carried of an agreed circle.
+pub fn carried(households: [Household], agreement: Agreement) -> (Text, List<Size>, Date)? {
+  var status = "kept", best = standing(households, agreement.ring.promises)
+  if best is none {
+    status = "fallback"
+    for members in agreement.fallbacks.filter_map(each => standing(households, each.promises)) {
+      if best is some(rival) and merit(households, [rival]) >= merit(households, [members]) {
+        continue
+      }
+
+      best = members
+    }
+  }
+
+  members = try best
+  date = if suits(households, members, agreement.date) {
+    agreement.date
+  } else {
+    try moving_day(households, members)
+  }
+
+  (status, members, date)
 }

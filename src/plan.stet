@@ -2,7 +2,7 @@
 // without passing these checks, so a mistake in the search can't reach a tenant. The checks read
 // the households as they were listed, and nothing that the search worked out.
 import time { Date }
-import ./circles { CircleSize }
+import ./circles { CircleSize, largest_circle }
 import ./conditions
 import ./exchange { Exchange, Household, has_possible_waits }
 
@@ -13,7 +13,12 @@ pub data Move { mover: Size, tenant: Size }
 pub type Status = kept | fallback | new
 
 // A circle, as the moves that it makes on one day.
-pub data Swap { date: Date, moves: List<Move>, fallbacks: List<Fallback> = [] }
+pub data Swap {
+  date: Date,
+  moves: List<Move>,
+  fallbacks: List<Fallback> = [],
+  status: Status = :new,
+}
 
 // The moves to make instead if the household `without` withdraws. They stay on the circle's day,
 // which suits all of its members, and which they have already planned for.
@@ -51,7 +56,7 @@ spec fn is_valid(swaps: [Swap], households: [Household], earliest: Date, max_siz
 
 spec fn is_valid_swap(swap: Swap, households: [Household], earliest: Date, max_size: Int) -> Bool {
   swap.date >= earliest
-    and swap.moves.size <= max_size
+    and swap.moves.size <= (if swap.status == :new { max_size } else { 6 })
     and keeps_rules(swap.moves, households, swap.date)
     and every fallback in swap.fallbacks {
       stays_inside(fallback, swap) and keeps_rules(fallback.moves, households, swap.date)
@@ -148,7 +153,7 @@ fn is_sound_swap(swap: Swap, households: [Household], earliest: Date, max_size: 
   claim result == is_valid_swap(swap, households, earliest, max_size)
 
   swap.date >= earliest
-    and swap.moves.size <= max_size
+    and swap.moves.size <= (if swap.status == :new { max_size } else { largest_circle })
     and is_sound(swap.moves, households, swap.date)
     and swap.fallbacks.all(fallback => {
       is_inside(fallback, swap) and is_sound(fallback.moves, households, swap.date)

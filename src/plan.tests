@@ -35,6 +35,13 @@ test "a circle can't be over the size limit" {
   expect passes(three, max_size: 3) and not passes(three, max_size: 2)
 }
 
+test "a carried circle may be over the size limit, but keeps the other rules" {
+  three = Swap { ..swap_of([(0, 1), (1, 2), (2, 0)]), status: each(:kept, :fallback) }
+  expect passes([three], max_size: 2)
+  expect not passes([Swap { ..three, date: day(1) }])
+  expect not passes([three, swap_of([(2, 3), (3, 2)])])
+}
+
 test "two circles can't pass as one" {
   expect not passes([swap_of([(0, 1), (1, 0), (2, 3), (3, 2)])])
 }

@@ -1,7 +1,9 @@
-// From an exchange to a plan: find the circles, choose among them, and check the result.
+// From an exchange to a plan: carry the agreed circles, choose new ones, and check the result.
 import time { Date }
+import ./agreed { Agreement }
+import ./carry { Placed }
 import ./choice { Effort }
-import ./circles { Circle, CircleSize, Finder, from_lowest }
+import ./circles { Circle, CircleSize, Finder, from_lowest, largest_circle }
 import ./exchange { Exchange, has_possible_waits }
 import ./plan { Fallback, Move, Plan, Swap, moves_in }
 import ./routes { Route }
@@ -9,7 +11,8 @@ import ./score { Score }
 import ./waiting { Waiting, is_true_of, leaves_no_circle, left_waiting, lists_the_rest }
 import ./wishes { WishGraph }
 
-// `is_best` means that no plan with circles of the allowed size has a higher score.
+// `is_best` means that no plan with the same carried circles, and new ones of the allowed size, has
+// a higher score.
 pub data Outcome { plan: Plan, is_best: Bool, waiting: List<Waiting> }
 
 // Nobody moves before `earliest`. It uses no clock and no fresh random numbers, so the same
@@ -19,6 +22,7 @@ pub fn propose(
   earliest: Date,
   max_size: CircleSize,
   effort: Effort = Effort {},
+  agreements: [Agreement] = [],
 ) -> Outcome uses nothing {
   proved require has_possible_waits(exchange.households, earliest)
 
@@ -32,32 +36,43 @@ pub fn propose(
 
   // Whoever withdraws, the rest of their circle is offered a fallback if any of them can form one.
   claim every route: Route {
-    if route.is_possible(exchange.households, earliest, max_size) {
+    if route.is_possible(exchange.households, earliest, 6) {
       every swap in result.plan.swaps { has_fallbacks_like(swap, route) }
     }
   }
 
   graph = WishGraph(exchange, earliest)
   waits = score.waits_until(earliest, exchange)
-  chosen = choice.choose(graph, max_size, effort, waits)
-  rotated = chosen.circles.map(each => Circle { ..each, members: from_lowest(each.members) })
+  carried = agreements.filter_map(each => carry.carried(each, exchange, graph, waits))
+  chosen = choice.choose_around(carried.map(each => each.circle), graph, max_size, effort, waits)
+  placed = carried + chosen.circles.map(circle => Placed { circle, status: :new })
 
-  proof routes.graph_has_every_circle(graph, exchange.households, earliest, max_size)
-  var finder = Finder(graph, max_size), swaps = List<Swap>()
-  for circle in rotated.sorted_by(each => (each.date, each.members[0])) {
+  // A carried circle may be longer than `max_size`, and so may its fallbacks.
+  proof routes.graph_has_every_circle(graph, exchange.households, earliest, largest_circle)
+  var finder = Finder(graph, largest_circle), swaps = List<Swap>()
+  for each in in_printed_order(placed) {
     invariant every route: Route {
       if finder.seeks(route) {
         every swap in swaps { has_fallbacks_like(swap, route) }
       }
     }
 
+    Placed { circle, status } = each
     fallbacks = fallbacks_for(circle, edit finder, waits)
-    swaps.push(Swap { date: circle.date, moves: moves_of(circle), fallbacks })
+    swaps.push(Swap { date: circle.date, moves: moves_of(circle), fallbacks, status })
   }
 
   plan = Plan.checked(exchange, earliest, max_size, swaps) else panic("the search broke a rule")
   waiting = left_waiting(plan, graph)
   Outcome { plan, is_best: chosen.is_best, waiting }
+}
+
+// Each circle begins with its first member in the input, and they go by day and then by that
+// member.
+fn in_printed_order(take placed: List<Placed>) -> List<Placed> {
+  for edit each in placed { each.circle.members = from_lowest(each.circle.members) }
+
+  placed.sorted_by(each => (each.circle.date, each.circle.members[0]))
 }
 
 // If the route is inside the swap, then each member that it doesn't need has a fallback.

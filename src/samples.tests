@@ -3,7 +3,7 @@ import random
 import time { Date }
 import ./agreed { Agreement, Promise, Ring }
 import ./circles { CircleSize, Finder }
-import ./exchange { Exchange, Home, Household, Window }
+import ./exchange { Exchange, Home, Household, Id, Window }
 import ./groups { Group, split }
 import ./score { waits_until }
 import ./wishes { WishGraph }
@@ -133,6 +133,28 @@ pub fn with_hidden_circles(
 
   rng.shuffle(edit households)
   households
+}
+
+// The exchange some time later. Households have left, withdrawn, changed homes, declined a home,
+// grown or changed their days, and they're listed in another order.
+pub fn next_round(take households: List<Household>, seed: Int) -> Exchange {
+  var rng = random.new(~seed), gone = List<Id>()
+  for edit each in households {
+    match rng.below(24) {
+      0 => gone.push(each.home.id)
+      1 => each.can_move = []
+      2 => each.id = "after {each.id}"
+      3 => each.wishes = each.wishes.filter(_ => rng.below(2) == 0)
+      4 => each.people += 2
+      5 | 6 => each.can_move = [window(rng.below(4), 4 + rng.below(8))]
+      7 | 8 => each.can_move.push(window(0, 30))
+      9 | 10 => rng.shuffle(edit each.wishes)
+      else => {}
+    }
+  }
+
+  rng.shuffle(edit households)
+  Exchange(households.filter(each => not gone.has(each.home.id)), gone)
 }
 
 pub fn groups_of(households: List<Household>, max_size: CircleSize) -> List<Group> {

@@ -152,4 +152,24 @@ pub fn WishGraph.shortlisted(self, households: [Size], length: Size) -> WishGrap
   WishGraph { days: @days, wishes, wished_by }
 }
 
+// Returns the graph of just `households`, which are in order. It numbers them by their positions.
+pub fn WishGraph.among(self, households: [Size]) -> WishGraph {
+  var numbers = List<Size?>.filled(@wishes.size, none)
+  for number, household in households { numbers[household] = number }
+
+  var wishes = List.filled(households.size, List<Wish>())
+  var wished_by = List.filled(households.size, List<Wisher>())
+  for mover, household in households {
+    invariant wishes.size == households.size and mirrors(wished_by, wishes)
+
+    for wish in @wishes[household] {
+      tenant = numbers[wish.tenant] else continue
+      wishes[mover].push(Wish { tenant, rank: wish.rank })
+      wished_by[tenant].push(Wisher { mover, rank: wish.rank })
+    }
+  }
+
+  WishGraph { days: households.map(household => @days[household]), wishes, wished_by }
+}
+
 pub fn WishGraph.wish_count(self) -> Int { @wishes.sum(own => own.size) }
