@@ -2,20 +2,30 @@
 import json { Json }
 import time { Date }
 import unicode
+import ./agreed { Agreement }
+import ./changes { Change, Destination }
 import ./exchange { Household }
-import ./plan { Move, Swap }
+import ./plan { Move, Status, Swap }
 import ./planner { Outcome }
 import ./waiting { Reason, Waiting }
 
+// It has changes, and its circles have statuses, only if an earlier plan was carried.
 pub data Report {
   households: Size,
   moving: Size,
   is_best: Bool,
   circles: List<CircleEntry>,
   waiting: List<WaitingEntry>,
+  changes: List<Change>?,
 }
 
-pub data CircleEntry { date: Date, moves: List<MoveEntry>, fallbacks: List<FallbackEntry> }
+pub data CircleEntry {
+  date: Date,
+  moves: List<MoveEntry>,
+  fallbacks: List<FallbackEntry>,
+  status: Status?,
+}
+
 pub data FallbackEntry { without: Text, moves: List<MoveEntry> }
 
 // `choice` is 1 for the household's first wish.
@@ -56,7 +66,8 @@ spec fn shows_waiting(entry: WaitingEntry, waiting: Waiting, households: [Househ
     and entry.reason == waiting.reason
 }
 
-pub fn Report.new(outcome: Outcome) -> Report {
+// `agreements` are those that the outcome was planned around.
+pub fn Report.new(outcome: Outcome, agreements: List<Agreement>? = none) -> Report {
   // The report says just what the checked plan does.
   claim result.is_best == outcome.is_best
   claim result.circles.size == outcome.plan.swaps.size and every at, swap in outcome.plan.swaps {
@@ -72,15 +83,16 @@ pub fn Report.new(outcome: Outcome) -> Report {
     households: households.size,
     moving: outcome.plan.swaps.sum(swap => swap.moves.size),
     is_best: outcome.is_best,
-    circles: outcome.plan.swaps.map(swap => circle_entry(swap, households)),
+    circles: outcome.plan.swaps.map(swap => circle_entry(swap, households, agreements is not none)),
     waiting: outcome.waiting.map(each => {
       household = households[each.household]
       WaitingEntry { household: household.id, since: household.waiting_since, reason: each.reason }
     }),
+    changes: agreements.map(earlier => changes.since(earlier, outcome.plan)),
   }
 }
 
-fn circle_entry(swap: Swap, households: [Household]) -> CircleEntry {
+fn circle_entry(swap: Swap, households: [Household], has_status: Bool) -> CircleEntry {
   claim shows_swap(result, swap, households)
 
   fallbacks = swap.fallbacks.map(fallback => FallbackEntry {
@@ -92,6 +104,7 @@ fn circle_entry(swap: Swap, households: [Household]) -> CircleEntry {
     date: swap.date,
     moves: swap.moves.map(move => move_entry(move, households)),
     fallbacks,
+    status: if has_status { swap.status } else { none },
   }
 }
 
@@ -111,7 +124,9 @@ pub fn Report.to_text(self) -> Text {
   circles = @circles.size.with_noun("circle", "circles")
   var text = "{@moving.with_commas()} of {households} can move, in {circles}.\n"
   text.add(
-    if @is_best {
+    if @is_best and @changes is not none {
+      "This is the best possible plan around the carried circles.\n"
+    } else if @is_best {
       "This is the best possible plan.\n"
     } else {
       "This is the best plan found. There were too many to try them all.\n"
@@ -119,12 +134,16 @@ pub fn Report.to_text(self) -> Text {
   )
 
   for index, circle in @circles {
-    text.add("\nCircle {index + 1}, moving on {circle.date}\n")
+    status = circle.status.map(each => " ({each.name})") else ""
+    text.add("\nCircle {index + 1}, moving on {circle.date}{status}\n")
     text.add(moves_table(circle.moves, "  "))
     text.add(fallbacks_text(circle))
   }
 
   if not @waiting.is_empty() { text.add("\nStill waiting\n{waiting_table(@waiting)}") }
+  if @changes is some(changed) and not changed.is_empty() {
+    text.add("\nChanges\n{changes_table(changed)}")
+  }
 
   text
 }
@@ -160,3 +179,14 @@ fn waiting_table(waiting: [WaitingEntry]) -> Text {
 
   unicode.format_table(rows, [])
 }
+
+fn changes_table(changed: [Change]) -> Text {
+  rows: List<List<Text>> = changed.map(change => {
+    now = change.now.map(destination_text) else "no move"
+    ["  {change.household}", destination_text(change.was), "-> {now}"]
+  })
+
+  unicode.format_table(rows, [])
+}
+
+fn destination_text(destination: Destination) -> Text { "{destination.home} on {destination.date}" }

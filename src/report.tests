@@ -78,3 +78,33 @@ test "where every member has a fallback, each is printed and none is denied" {
 
     """
 }
+
+fn second_round(agreements: List<Agreement>) -> Report {
+  listed = Exchange(samples.wishing([[1], [0]]))
+  Report(planner.propose(listed, day(0), 4, agreements: agreements), agreements)
+}
+
+test "a second round has statuses, its own verdict, and the changes" {
+  expect second_round([samples.agreement([0, 1, 10], 4, [[0, 1]])]).to_text() == """
+    2 of 2 households can move, in 1 circle.
+    This is the best possible plan around the carried circles.
+
+    Circle 1, moving on 2027-03-05 (fallback)
+      h0  home0  -> home1  (choice 1)
+      h1  home1  -> home0  (choice 1)
+      No fallback if anyone withdraws.
+
+    Changes
+      h1   home10 on 2027-03-05  -> home0 on 2027-03-05
+      h10  home0 on 2027-03-05   -> no move
+
+    """
+}
+
+test "with nothing to carry, the text leaves out the changes, and the JSON has them empty" {
+  report = second_round([])
+  expect report.to_text().contains("(new)") and not report.to_text().contains("Changes")
+  expect json.parse(report.to_json()).at("changes").json() == "[]"
+  expect Report { ..report, is_best: false }.to_text().lines()[1]
+    == "This is the best plan found. There were too many to try them all."
+}
