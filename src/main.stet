@@ -4,6 +4,7 @@ import io
 import system
 import time { Date }
 import zone
+import ./agreed { PlanError }
 import ./circles { CircleSize }
 import ./exchange { InputError }
 import ./planner
@@ -14,11 +15,15 @@ data Options {
   file: cli.File?,             // the households, as JSON (default: standard input)
   earliest: Date?,             // the first day on which anyone may move (default: tomorrow)
   max_circle: CircleSize = 4,  // the most households in a circle
+  carry: cli.File?,            // an earlier plan from --json, whose circles are kept if they stand
   json: Bool,                  // print JSON instead of text
 }
 
 Options is cli.Cli {
-  file as "FILE", earliest as "--earliest DATE", max_circle as "--max-circle N"
+  file as "FILE",
+  earliest as "--earliest DATE",
+  max_circle as "--max-circle N",
+  carry as "--carry PLAN"
 }
 
 fn tomorrow() -> Date {
@@ -31,7 +36,14 @@ fn run(options: Options) -> Text {
   reader = io.reader_or_stdin(options.file?.path())
   listed = exchange.parse(reader.read_all())
   listed.check_waits(earliest)
-  proposals = Report(planner.propose(listed, earliest, options.max_circle))
+
+  // The plan is read last, so that mistakes in the households are reported first.
+  agreements = options.carry.map(file => {
+    agreed.outstanding(agreed.parse(io.read(file.path())), listed, earliest)
+  })
+
+  outcome = planner.propose(listed, earliest, options.max_circle, agreements: agreements else [])
+  proposals = Report(outcome, agreements)
   if options.json { proposals.to_json() } else { proposals.to_text() }
 }
 
@@ -45,6 +57,7 @@ fn main() -> u8 {
   output = run(options) catch e {
     return match e {
       InputError(mistake) => report_error(1, mistake.message())
+      PlanError(fault) => report_error(1, fault.message())
       io.Error(reason) => report_error(2, "{reason}")
       zone.UnknownZone(reason) => report_error(2, "{reason}")
     }

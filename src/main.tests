@@ -1,6 +1,6 @@
 // These tests run the real main on a simulated machine.
 import json
-import server/scenarios { CommandResult, run_command, start_command }
+import server/scenarios { CommandResult, run_command, start_command, write_file }
 
 const riverside: [u8] = embed "../examples/riverside.json"
 
@@ -196,4 +196,60 @@ test "by default, the latest waiting date is tomorrow in the local time zone" wi
 
 test "where all of 24 or 30 households could have their first choice, they do" with scenarios {
   with_tool(() => expect_case(each("first_choices_24", "first_choices_30")))
+}
+
+test "a home that's both gone and listed is refused" with scenarios {
+  with_tool(() => {
+    expect run_case("gone_but_listed")
+      == refused("home Bello home is in homes_gone, but is still listed")
+  })
+}
+
+// Runs the tool on NAME.json, carrying NAME.plan.json.
+fn run_carrying(name: Str, options: Str = "--earliest 2027-03-01") -> CommandResult {
+  write_file("plan", case_file("{name}.plan.json"))
+  run_command("{options} --carry plan", input: case_file("{name}.json"))
+}
+
+test "a circle is kept, falls back, is broken up or moves to a new day" with scenarios {
+  name = each("carry_kept", "carry_fallback", "carry_broken", "carry_new_day")
+  with_tool(() => {
+    expect run_carrying(name) == CommandResult { stdout: case_file("{name}.txt").utf8_lossy() }
+  })
+}
+
+test "a past circle is ignored, unless a member is still in its old home" with scenarios {
+  with_tool(() => {
+    expect run_carrying("carry_done", "--earliest 2027-03-10 --json")
+      == CommandResult { stdout: case_file("carry_done.txt").utf8_lossy() }
+    expect run_carrying("carry_maybe_done", "--earliest 2027-03-02") == refused(
+      "the plan moves household Bello on 2027-03-01, before the earliest moving day, "
+        + "but it's still listed in Bello home, so there's no telling whether it moved"
+    )
+  })
+}
+
+test "a faulty plan exits with 1 and an unreadable one with 2, after the households' mistakes"
+    with scenarios {
+  with_tool(() => {
+    expect run_carrying("carry_in_two")
+      == refused("the plan is at fault: household Bello is in two circles")
+    expect run_command("in --earliest 2027-03-01 --carry in")
+      == refused(`the plan is at fault: "circles": is needed`)
+    expect run_command("in --earliest 2027-03-01 --carry x")
+      == CommandResult { exit_code: 2, stderr: "swap-circles: \"x\": no such file or folder\n" }
+    for plan in ["plan", "x"] {
+      expect run_case("mistyped_year", "--carry {plan}") == run_case("mistyped_year")
+    }
+  })
+}
+
+test "a plan that's printed with --carry can be carried in its turn, and nothing changes"
+    with scenarios {
+  with_tool(() => {
+    write_file("next", run_carrying("carry_fallback", "--earliest 2027-03-01 --json").stdout)
+    (before_changes, _) = case_file("carry_fallback.txt").utf8_lossy().cut_text("\nChanges")
+    expect run_case("carry_fallback", "--carry next")
+      == CommandResult { stdout: before_changes.replace("(fallback)", "(kept)") }
+  })
 }
