@@ -149,6 +149,10 @@ def free_days(household):
     return mask
 
 
+def shared_days(members):
+    return functools.reduce(operator.and_, map(free_days, members))
+
+
 def usable_wishes(households):
     """For each household, the tenants whose homes it may take, and the days that suit both."""
     tenants = {each["home"]["id"]: each for each in households}
@@ -156,7 +160,7 @@ def usable_wishes(households):
     return {
         mover["id"]: [
             (tenant["id"], shared)
-            for tenant in map(tenants.get, mover["wishes"])
+            for tenant in filter(None, map(tenants.get, mover["wishes"]))
             if may_move(mover, tenant["home"])
             and (shared := days[mover["id"]] & days[tenant["id"]])
         ]
@@ -306,27 +310,44 @@ def best_merit(members):
     return max(merits, default=merit([]))
 
 
-def check(name, households, least_share, max_circle=4, is_best=False):
-    """Checks the plan for these households, and returns it."""
+def run(document, *options):
     printed = subprocess.run(
-        [os.environ["PROGRAM"], "--json", "--earliest", day(0), f"--max-circle={max_circle}"],
-        input=json.dumps({"households": households}).encode(),
+        [os.environ["PROGRAM"], "--json", "--earliest", day(0), *options],
+        input=json.dumps(document).encode(),
         stdout=subprocess.PIPE,
         check=True,
     )
-    report = json.loads(printed.stdout)
+    return json.loads(printed.stdout)
+
+
+def check(name, households, least_share, max_circle=4, is_best=False):
+    """Checks the plan for these households, and returns it."""
+    report = run({"households": households}, f"--max-circle={max_circle}")
+    check_report(name, report, households, max_circle)
+    assert report["is_best"] == is_best
+    assert report["moving"] >= least_share * len(households)
+    return report
+
+
+def is_new(circle):
+    return circle.get("status", "new") == "new"
+
+
+def check_report(name, report, households, max_circle):
     by_id = {each["id"]: each for each in households}
     moving = []
     for circle in report["circles"]:
-        members = check_moves(circle["moves"], circle["date"], by_id, max_circle)
+        limit = max_circle if is_new(circle) else 6
+        members = check_moves(circle["moves"], circle["date"], by_id, limit)
         moving += [member["id"] for member in members]
-        shared = functools.reduce(operator.and_, map(free_days, members))
-        assert shared & -shared == 1 << offset(circle["date"]), "it moves on the first shared day"
+        if is_new(circle):
+            shared = shared_days(members)
+            assert shared & -shared == 1 << offset(circle["date"]), "it's on the first shared day"
         fallbacks = {each["without"]: each["moves"] for each in circle["fallbacks"]}
         for member in members:
             others = [other for other in members if other is not member]
             moves = fallbacks.pop(member["id"], [])
-            remaining = check_moves(moves, circle["date"], by_id, max_circle) if moves else []
+            remaining = check_moves(moves, circle["date"], by_id, limit) if moves else []
             assert all(each in others for each in remaining), circle
             assert merit(remaining) == best_merit(others), circle
         assert not fallbacks, circle
@@ -334,14 +355,99 @@ def check(name, households, least_share, max_circle=4, is_best=False):
     waiting = [each["household"] for each in report["waiting"]]
     assert sorted(moving + waiting) == sorted(by_id), "everybody is listed exactly once"
     check_waiting(report["waiting"], by_id, max_circle)
-    check_places(report, by_id, max_circle)
-    check_ranks(report["circles"], by_id, max_circle)
+    new_circles = list(filter(is_new, report["circles"]))
+    check_places({**report, "circles": new_circles}, by_id, max_circle)
+    check_ranks(new_circles, by_id, max_circle)
     check_order(report["circles"], by_id)
     reasons = collections.Counter(each["reason"] for each in report["waiting"])
     print(f"{name}: {len(moving)} of {len(households)} move, and these wait: {dict(reasons)}")
-    assert report["is_best"] == is_best
-    assert report["moving"] == len(moving) >= least_share * len(households)
-    return report
+    assert report["moving"] == len(moving)
+
+
+def next_round(households):
+    """The input some time later, when one household in ten has changed in some way."""
+    listed = []
+    for each in households:
+        first = rng.randrange(20)
+        change = rng.choice([
+            None,  # It has left.
+            {"can_move": []},
+            {"can_move": [{"first": day(first), "last": day(first + 40)}]},
+            {"id": f"after {each['id']}"},
+            {"people": each["people"] + 2},
+            {"wishes": rng.sample(each["wishes"], len(each["wishes"]) // 2)},
+        ]) if rng.random() < 0.1 else {}
+        if change is not None:
+            listed.append({**each, **change})
+    rng.shuffle(listed)
+    homes = {each["home"]["id"] for each in listed}
+    gone = [wish for each in listed for wish in each["wishes"] if wish not in homes]
+    return {"households": listed, "homes_gone": gone}
+
+
+def standing(moves, by_id):
+    """The members of a circle or a fallback, or None if it doesn't stand."""
+    members = [by_id.get(move["household"]) for move in moves]
+    if all(each and each["home"]["id"] == move["from"] for each, move in zip(members, moves)):
+        if all(may_move(members[at - 1], each["home"]) for at, each in enumerate(members)):
+            return members if shared_days(members) else None
+
+
+def carried(circle, by_id):
+    """Each move that's carried of an agreed circle, as a household, a home, a day and a status."""
+    members, status = standing(circle["moves"], by_id), "kept"
+    if not members:
+        fallbacks = filter(None, (standing(each["moves"], by_id) for each in circle["fallbacks"]))
+        members, status = max(fallbacks, key=merit, default=None), "fallback"
+    if not members:
+        return []
+    shared, date = shared_days(members), circle["date"]
+    if not shared >> offset(date) & 1:
+        date = day((shared & -shared).bit_length() - 1)
+    homes = [member["home"]["id"] for member in members]
+    return [(members[at - 1]["id"], home, date, status) for at, home in enumerate(homes)]
+
+
+def promises(circles):
+    return {
+        move["household"]: {"home": move["to"], "date": circle["date"]}
+        for circle in circles
+        for move in circle["moves"]
+    }
+
+
+def check_next_round(name, households, report, max_circle):
+    """Carries most of the report's circles into another round. Returns its households and plan."""
+    agreed = [circle for circle in report["circles"] if rng.random() < 0.9]
+    with open("plan.json", "w") as file:
+        json.dump({**report, "circles": agreed}, file)
+    document = next_round(households)
+    later = run(document, "--carry=plan.json", f"--max-circle={max_circle}")
+    check_report(name, later, document["households"], max_circle)
+
+    by_id = {each["id"]: each for each in document["households"]}
+    assert sorted(move for circle in agreed for move in carried(circle, by_id)) == sorted(
+        (move["household"], move["to"], circle["date"], circle["status"])
+        for circle in later["circles"]
+        if not is_new(circle)
+        for move in circle["moves"]
+    ), "just the circles that stand are carried"
+    now = promises(later["circles"])
+    assert later["changes"] == [
+        {"household": household, "was": was, "now": now.get(household)}
+        for household, was in promises(agreed).items()
+        if was != now.get(household)
+    ], "just those whose move differs are listed"
+    statuses = collections.Counter(circle["status"] for circle in later["circles"])
+    print(f"{name}: {dict(statuses)}, and {len(later['changes'])} changes")
+    assert len(statuses) == 3, "the test needs circles of every status"
+    return document["households"], later
+
+
+def check_rounds(households, max_circles):
+    report = run({"households": households}, f"--max-circle={max_circles[0]}")
+    for number, max_circle in enumerate(max_circles[1:], 2):
+        households, report = check_next_round(f"round {number}", households, report, max_circle)
 
 
 def check_long_waiters(homes):
@@ -361,3 +467,5 @@ check("strict towns, long circles", strict_towns(1000), 0.72, max_circle=6)
 check_long_waiters(700)
 circles = check("first choices", first_choices(2000), 1, is_best=True)["circles"]
 assert all(move["choice"] == 1 for circle in circles for move in circle["moves"])
+check_rounds(towns(2000), [4, 4])
+check_rounds(towns(1000), [6, 3, 4])
