@@ -16,6 +16,8 @@ pub data Effort {
   exact_steps: Int = 500_000_000,
   annealing_steps: Int = 100_000_000,
   shortlisted_wishes: Int = 50_000,
+  // Once this many groups have used up their exact steps in vain, later ones get fewer.
+  exact_failures: Int = Int.max_value(),
 }
 
 // A smaller exchange has no use for all of the steps, and gets the shares of one of this size.
@@ -23,6 +25,11 @@ const full_effort_households = 10_000
 
 // Each of the several shortlists gets this many times less effort than the first search.
 const shortlist_divisor = 16
+
+// Carrying can shrink many groups to a size at which the exact search is tried, but runs out of
+// steps. That takes several times as long as planning them whole, so it isn't done for all of them.
+const exact_failures_when_carrying = 3
+const divisor_after_failures = 16
 
 // `is_best` means that no set of circles of the allowed size has a higher score.
 pub data Choice { circles: List<Circle> = [], is_best: Bool = true }
@@ -40,7 +47,8 @@ pub fn choose_around(
 
   taken = Set.of(carried.flat_map(circle => circle.members))
   others = graph.everybody().filter(household => not taken.has(household))
-  var choice = choose(graph.among(others), max_size, effort, others.map(other => waits[other]))
+  limited = Effort { ..effort, exact_failures: exact_failures_when_carrying }
+  var choice = choose(graph.among(others), max_size, limited, others.map(other => waits[other]))
   for edit circle in choice.circles {
     circle.members = circle.members.map(number => others[number])
   }
@@ -173,10 +181,13 @@ fn Effort.limits_for(self, households: Size) -> Limits {
 // `found` are the circles among `households` households.
 fn Choice.add_from(edit self, found: [Circle], households: Size, effort: Effort, waits: [Int]) {
   shares = max(households, full_effort_households)
+  var failures = 0
   for group in groups.split(found, waits) {
     size = group.household_count()
-    best = exact.best_selection(group, effort.exact_steps * size / shares)
+    divisor = if failures < effort.exact_failures { 1 } else { divisor_after_failures }
+    best = exact.best_selection(group, effort.exact_steps * size / shares / divisor)
     if best is none { @is_best = false }
+    if best is none and size <= exact.max_households { failures += 1 }
     selection = best else anneal.good_selection(group, effort.annealing_steps * size / shares)
     for candidate in selection.chosen() { @circles.push(found[group.candidates[candidate].circle]) }
   }

@@ -5,7 +5,7 @@ import ./score { Score }
 import ./selection { Selection }
 
 // A set of households is a mask, with a bit for each.
-const max_households = 64
+pub const max_households = 64
 
 data Option { candidate: Size, members: u64 }
 

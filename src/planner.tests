@@ -542,3 +542,15 @@ test "in a second round, the model's circles are carried, and the others are pla
 fn by_ids(swap: Swap, households: [Household]) -> (Date, List<Text>) {
   (swap.date, movers(swap).map(member => "{households[member].id}"))
 }
+
+test "giving up sooner on hard groups costs a later round no verdict, and no moves" {
+  // h0 and h1 are carried. In each of six groups of eight, everybody wishes for every other home.
+  crowds =
+    List.filled_by(48, at => List.filled_by(7, step => 2 + at - at % 8 + (at + step + 1) % 8))
+  listed = Exchange(wishing([[1], [0]] + crowds))
+  (exact_steps, is_best) = each((10_000_000, true), (100_000, false))
+  effort = Effort { exact_steps, annealing_steps: 1_000_000 }
+  outcome = propose(listed, day(0), 4, effort, [samples.agreement([0, 1])])
+  expect outcome.is_best == is_best and outcome.waiting.is_empty()
+  expect propose(listed, day(0), 4, effort).is_best == is_best
+}
