@@ -157,18 +157,17 @@ pub fn Exchange.new(take households: List<Household>, homes_gone: [Id] = []) -> 
     tenants[household.home.id] = index
   }
 
-  var gone = Set<Text>()
   for home in homes_gone {
     if tenants.has(home) { fail InputError.gone_but_listed(home) }
-    _ = gone.add(home)
   }
 
+  gone = Set.of(homes_gone)
   for household in households { check_wishes(household, tenants, gone) }
 
   Exchange { households, homes_gone, tenants }
 }
 
-fn check_wishes(household: Household, tenants: Map<Text, Size>, gone: Set<Text>) {
+fn check_wishes(household: Household, tenants: Map<Text, Size>, gone: Set<Id>) {
   claim succeeds == every at, home in household.wishes {
     home != household.home.id
       and (tenants.has(home) or gone.has(home))
@@ -176,7 +175,10 @@ fn check_wishes(household: Household, tenants: Map<Text, Size>, gone: Set<Text>)
   }
 
   var seen = Set<Str>()
-  for home in household.wishes {
+  for at, home in household.wishes {
+    invariant every wish in seen { household.wishes[..at].has(wish) }
+    invariant every wish in household.wishes[..at] { seen.has(wish) }
+
     if home == household.home.id { fail InputError.wish_for_own_home(household.id) }
     if not tenants.has(home) and not gone.has(home) {
       fail InputError.unknown_wish(household.id, home)
