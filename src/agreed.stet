@@ -3,7 +3,7 @@
 import json { Json, RawJson }
 import time { Date }
 import ./circles { CircleSize }
-import ./exchange { Exchange, Id }
+import ./exchange { Exchange, Household, Id }
 
 // The household was to give up the home `from`, and take the home `to`.
 pub data Promise { household: Id, from: Id, to: Id }
@@ -12,6 +12,14 @@ pub data Promise { household: Id, from: Id, to: Id }
 pub type Ring {
   pub readonly promises: List<Promise>,  // As the plan lists them.
   pub readonly in_order: List<Promise>,  // The same, so that each takes the home of the next one.
+}
+  claim @in_order.size >= 2 and is_chained(@in_order)
+  claim every promise: Promise { @in_order.has(promise) == @promises.has(promise) }
+
+spec fn is_chained(promises: [Promise]) -> Bool {
+  every at, promise in promises {
+    promise.to == promises[if at + 1 < promises.size { at + 1 } else { 0 }].from
+  }
 }
 
 pub data Agreement { date: Date, ring: Ring, fallbacks: List<Ring> }
@@ -110,11 +118,16 @@ fn fallback_of(fallback: FileFallback, ring: Ring) -> Ring? {
 
 // Returns none unless the promises make one circle of 2 to 6 households, in whatever order.
 pub fn Ring.of(promises: [Promise]) -> Ring? {
+  claim if result is some(ring) { ring.promises == promises }
+
   if CircleSize.of(promises.size) is none { return none }
   if Set.of(promises.map(each => each.household)).size < promises.size { return none }
 
   var in_order: List<Promise> = [promises[0]]
   for at in 1..promises.size {
+    invariant in_order.size == at and every promise in in_order { promises.has(promise) }
+    invariant every done in 1..at { in_order[done - 1].to == in_order[done].from }
+
     in_order.push(try promises.first_where(each => each.from == in_order[at - 1].to))
   }
 
@@ -124,8 +137,16 @@ pub fn Ring.of(promises: [Promise]) -> Ring? {
   Ring { promises, in_order }
 }
 
+// The promise was made to this household, and it's still in the home that it had then.
+pub spec fn Promise.is_for(self, household: Household) -> Bool {
+  household.id == @household and household.home.id == @from
+}
+
 // Returns the household that was promised this, if it's still listed in the home that it had then.
 pub fn Promise.mover(self, exchange: Exchange) -> Size? {
+  claim if result is some(mover) { mover < exchange.households.size }
+  claim every at, household in exchange.households { (result == at) == @is_for(household) }
+
   tenant = try exchange.tenant_of(@from)
   if exchange.households[tenant].id == @household { tenant } else { none }
 }
@@ -133,6 +154,18 @@ pub fn Promise.mover(self, exchange: Exchange) -> Size? {
 // Leaves out the circles that are done. It fails for the first member of one who may not have
 // moved.
 pub fn outstanding(agreements: [Agreement], exchange: Exchange, earliest: Date) -> List<Agreement> {
+  claim succeeds == every agreement in agreements {
+    agreement.date >= earliest or every promise in agreement.ring.promises {
+      every household in exchange.households { not promise.is_for(household) }
+    }
+  }
+
+  claim if succeeds {
+    every agreement: Agreement {
+      result.has(agreement) == (agreements.has(agreement) and agreement.date >= earliest)
+    }
+  }
+
   for agreement in agreements {
     if agreement.date >= earliest { continue }
     for promise in agreement.ring.promises {

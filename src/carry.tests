@@ -1,12 +1,13 @@
 import ./exchange { Household }
+import ./plan { Status }
 import ./samples { agreement, day, window, wishing }
 
 // Returns the status, the members and the day of what's carried.
 fn carry(households: List<Household>, agreed_circle: Agreement) -> (Status, List<Size>, Date)? {
   listed = Exchange(households, ["home9"])
   waits = score.waits_until(day(0), listed)
-  placed = try carried(agreed_circle, listed, WishGraph(listed, day(0)), waits)
-  (placed.status, placed.circle.members, placed.circle.date)
+  swap = try carried(agreed_circle, listed, day(0), WishGraph(listed, day(0)), waits)
+  (swap.status, swap.members(), swap.date)
 }
 
 test "a circle stands until a member leaves, changes home, declines, is barred or can't move" {

@@ -34,10 +34,10 @@ const divisor_after_failures = 16
 // `is_best` means that no set of circles of the allowed size has a higher score.
 pub data Choice { circles: List<Circle> = [], is_best: Bool = true }
 
-// Chooses among those who aren't in the `carried` circles, as if they were the whole exchange.
+// Chooses among the households that aren't `carried`, as if they were the whole exchange.
 // `waits` has the days that each household has waited.
 pub fn choose_around(
-  carried: [Circle],
+  carried: [Size],
   graph: WishGraph,
   max_size: CircleSize,
   effort: Effort,
@@ -45,7 +45,7 @@ pub fn choose_around(
 ) -> Choice {
   if carried.is_empty() { return choose(graph, max_size, effort, waits) }  // This saves a copy.
 
-  taken = Set.of(carried.flat_map(circle => circle.members))
+  taken = Set.of(carried)
   others = graph.everybody().filter(household => not taken.has(household))
   limited = Effort { ..effort, exact_failures: exact_failures_when_carrying }
   var choice = choose(graph.among(others), max_size, limited, others.map(other => waits[other]))

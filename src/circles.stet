@@ -195,7 +195,7 @@ fn Finder.sample(edit self, households: [Size], count: Int) -> List<Circle> {
 }
 
 // Returns the same circle, beginning with the member who comes first in the input.
-pub fn from_lowest(members: [Size]) -> List<Size> {
+fn from_lowest(members: [Size]) -> List<Size> {
   lowest = members.find_min_by(member => member) else panic("a circle has members")
   List.filled_by(members.size, at => members[(lowest + at) % members.size])
 }

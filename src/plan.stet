@@ -2,7 +2,7 @@
 // without passing these checks, so a mistake in the search can't reach a tenant. The checks read
 // the households as they were listed, and nothing that the search worked out.
 import time { Date }
-import ./circles { CircleSize, largest_circle }
+import ./circles { Circle, CircleSize, largest_circle }
 import ./conditions
 import ./exchange { Exchange, Household, has_possible_waits }
 
@@ -23,6 +23,31 @@ pub data Swap {
 // The moves to make instead if the household `without` withdraws. They stay on the circle's day,
 // which suits all of its members, and which they have already planned for.
 pub data Fallback { without: Size, moves: List<Move> }
+
+// Returns the circle's moves, from its member who comes first in the input, with no fallbacks yet.
+pub fn Swap.of(circle: Circle, status: Status) -> Swap {
+  claim result.date == circle.date and result.status == status
+  claim every move in moves_of(circle.members) { result.moves.has(move) }
+
+  moves = moves_of(circle.members)
+  first = moves.find_min_by(move => move.mover) else panic("a circle has members")
+  Swap { date: circle.date, moves: moves[first..] + moves[..first], status }
+}
+
+pub fn Swap.members(self) -> List<Size> { @moves.map(move => move.mover) }
+
+// Each member takes the home of the next one, and the last that of the first.
+pub fn moves_of(members: [Size]) -> List<Move> {
+  claim result.size == members.size
+  claim every at, move in result {
+    move.mover == members[at]
+      and move.tenant == members[if at + 1 < members.size { at + 1 } else { 0 }]
+  }
+
+  List.filled_by(members.size, at => {
+    Move { mover: members[at], tenant: members[(at + 1) % members.size] }
+  })
+}
 
 pub type Plan {
   pub readonly exchange: read Exchange,

@@ -1,11 +1,11 @@
 // From an exchange to a plan: carry the agreed circles, choose new ones, and check the result.
 import time { Date }
 import ./agreed { Agreement }
-import ./carry { Placed }
+import ./carry { carries_all, carries_only }
 import ./choice { Effort }
-import ./circles { Circle, CircleSize, Finder, from_lowest, largest_circle }
+import ./circles { CircleSize, Finder, largest_circle }
 import ./exchange { Exchange, has_possible_waits }
-import ./plan { Fallback, Move, Plan, Swap, moves_in }
+import ./plan { Fallback, Plan, Swap, moves_in, moves_of }
 import ./routes { Route }
 import ./score { Score }
 import ./waiting { Waiting, is_true_of, leaves_no_circle, left_waiting, lists_the_rest }
@@ -41,38 +41,37 @@ pub fn propose(
     }
   }
 
+  // An agreed circle that stands keeps its homes, and its day if it can. So does a fallback of one
+  // that doesn't. No other circle is called kept or a fallback.
+  claim carries_all(result.plan.swaps, agreements, exchange.households, earliest)
+  claim carries_only(result.plan.swaps, agreements, exchange.households, earliest)
+
   graph = WishGraph(exchange, earliest)
   waits = score.waits_until(earliest, exchange)
-  carried = agreements.filter_map(each => carry.carried(each, exchange, graph, waits))
-  chosen = choice.choose_around(carried.map(each => each.circle), graph, max_size, effort, waits)
-  placed = carried + chosen.circles.map(circle => Placed { circle, status: :new })
+  carried = carry.all_carried(agreements, exchange, earliest, graph, waits)
+  chosen =
+    choice.choose_around(carried.flat_map(swap => swap.members()), graph, max_size, effort, waits)
+  new = chosen.circles.map(circle => Swap.of(circle, :new))
+  in_order = (carried + new).sorted_by(swap => (swap.date, swap.moves[0].mover))
 
   // A carried circle may be longer than `max_size`, and so may its fallbacks.
   proof routes.graph_has_every_circle(graph, exchange.households, earliest, largest_circle)
   var finder = Finder(graph, largest_circle), swaps = List<Swap>()
-  for each in in_printed_order(placed) {
+  for at, next in in_order {
+    invariant swaps.size == at
+      and every done, swap in swaps { swap == Swap { ..in_order[done], fallbacks: swap.fallbacks } }
     invariant every route: Route {
       if finder.seeks(route) {
         every swap in swaps { has_fallbacks_like(swap, route) }
       }
     }
 
-    Placed { circle, status } = each
-    fallbacks = fallbacks_for(circle, edit finder, waits)
-    swaps.push(Swap { date: circle.date, moves: moves_of(circle), fallbacks, status })
+    swaps.push(Swap { ..next, fallbacks: fallbacks_for(next.members(), edit finder, waits) })
   }
 
   plan = Plan.checked(exchange, earliest, max_size, swaps) else panic("the search broke a rule")
   waiting = left_waiting(plan, graph)
   Outcome { plan, is_best: chosen.is_best, waiting }
-}
-
-// Each circle begins with its first member in the input, and they go by day and then by that
-// member.
-fn in_printed_order(take placed: List<Placed>) -> List<Placed> {
-  for edit each in placed { each.circle.members = from_lowest(each.circle.members) }
-
-  placed.sorted_by(each => (each.circle.date, each.circle.members[0]))
 }
 
 // If the route is inside the swap, then each member that it doesn't need has a fallback.
@@ -86,30 +85,23 @@ pub spec fn has_fallbacks_like(swap: Swap, route: Route) -> Bool {
 }
 
 // Returns, for each member, the best circle that the others can form, if there is one.
-fn fallbacks_for(circle: Circle, edit finder: Finder, waits: [Int]) -> List<Fallback> {
+fn fallbacks_for(members: [Size], edit finder: Finder, waits: [Int]) -> List<Fallback> {
   proved require finder.is_idle()
   claim finder.is_idle()
   claim every route: Route {
-    if finder.seeks(route) and route.is_among(circle.members) {
-      every member in circle.members {
+    if finder.seeks(route) and route.is_among(members) {
+      every member in members {
         route.members.has(member) or any fallback in result { fallback.without == member }
       }
     }
   }
 
-  inner = finder.circles_among(circle.members)
-  circle.members.filter_map(without => {
+  inner = finder.circles_among(members)
+  members.filter_map(without => {
     remaining = inner.filter(each => not each.members.has(without))
-    Fallback { without, moves: moves_of(try remaining.max_by(each => Score.of(each, waits))) }
-  })
-}
-
-fn moves_of(circle: Circle) -> List<Move> {
-  claim result.size == circle.members.size
-  claim every at, move in result { move.mover == circle.members[at] }
-
-  members = circle.members
-  List.filled_by(members.size, at => {
-    Move { mover: members[at], tenant: members[(at + 1) % members.size] }
+    Fallback {
+      without,
+      moves: moves_of((try remaining.max_by(each => Score.of(each, waits))).members),
+    }
   })
 }

@@ -3,7 +3,7 @@ import json { Json }
 import time { Date }
 import unicode
 import ./agreed { Agreement }
-import ./changes { Change, Destination }
+import ./changes { Change, Destination, are_all_real, misses_nobody }
 import ./exchange { Household }
 import ./plan { Move, Status, Swap }
 import ./planner { Outcome }
@@ -76,6 +76,13 @@ pub fn Report.new(outcome: Outcome, agreements: List<Agreement>? = none) -> Repo
 
   claim result.waiting.size == outcome.waiting.size and every at, each in outcome.waiting {
     shows_waiting(result.waiting[at], each, outcome.plan.exchange.households)
+  }
+
+  claim if agreements is some(earlier) {
+    result.changes is some(changed)
+      and misses_nobody(changed, earlier, outcome.plan)
+      and are_all_real(changed, earlier, outcome.plan)
+      and every at, swap in outcome.plan.swaps { result.circles[at].status == swap.status }
   }
 
   households = outcome.plan.exchange.households[..]
