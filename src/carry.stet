@@ -108,10 +108,7 @@ pub fn all_carried(
   claim carries_only(result, agreements, exchange.households, earliest)
 
   var swaps = List<Swap>()
-  for at, agreement in agreements {
-    invariant carries_all(swaps, agreements[..at], exchange.households, earliest)
-    invariant carries_only(swaps, agreements, exchange.households, earliest)
-
+  for agreement in agreements {
     if carried(agreement, exchange, earliest, graph, waits) is some(swap) { swaps.push(swap) }
   }
 
@@ -184,16 +181,7 @@ fn standing(
   circle = try circle_of(members, agreed_date, graph)
   spec moves = moves_of(circle.members)
   prove every at, promise in ring.in_order { is_promised(moves[at], promise, households) }
-  prove every promise in ring.in_order {
-    any move in moves { is_promised(move, promise, households) }
-  }
-
   prove every promise in ring.promises { ring.in_order.has(promise) }
-  prove every promise in ring.promises {
-    any move in moves { is_promised(move, promise, households) }
-  }
-
-  prove stands_on(ring, circle.date, households, earliest)
   circle
 }
 

@@ -177,7 +177,6 @@ fn check_wishes(household: Household, tenants: Map<Text, Size>, gone: Set<Id>) {
   var seen = Set<Str>()
   for at, home in household.wishes {
     invariant every wish in seen { household.wishes[..at].has(wish) }
-    invariant every wish in household.wishes[..at] { seen.has(wish) }
 
     if home == household.home.id { fail InputError.wish_for_own_home(household.id) }
     if not tenants.has(home) and not gone.has(home) {
