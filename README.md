@@ -30,10 +30,11 @@ prints
 |-|-|
 | `FILE` | The households. Without it, they're read from standard input. |
 | `--earliest DATE` | The first day on which anyone may move. The default is tomorrow. |
-| `--max-circle N` | The most households in a circle, from 2 to 6. The default is 4. |
-| `--json` | Prints JSON, with `households`, `moving`, `is_best`, `circles` and `waiting`. |
+| `--max-circle N` | The most households in a new circle, from 2 to 6. The default is 4. |
+| `--carry PLAN` | Keeps the circles that were agreed in an earlier round. See [The next round](#the-next-round). |
+| `--json` | Prints JSON, with `households`, `moving`, `is_best`, `circles` and `waiting`. With `--carry`, it also has `changes`, and each circle has a `status`. |
 
-It exits with 0 even if nobody can move, with 1 for a mistake in the input, with 2 for a bad option or a file that can't be read, and with 3 if the output can't be written.
+It exits with 0 even if nobody can move, with 1 for a mistake in the input or the PLAN, with 2 for a bad option or a file that can't be read, and with 3 if the output can't be written.
 
 ## The input
 
@@ -60,9 +61,61 @@ It exits with 0 even if nobody can move, with 1 for a mistake in the input, with
 
 A household that leaves out a field doesn't meet a condition on it.
 
+To take a household off the exchange without editing others' wishes, remove it and name its home in `"homes_gone": ["9 Birch Lane"]`, beside `households`. Wishes for those homes are skipped, and later wishes keep their ranks. A home can't be both gone and listed, and a wish for any other home that isn't listed is refused.
+
 Every `waiting_since` has to be from 1950-01-01 to the earliest moving day, including both, even for a household that can't move. Otherwise the whole input is refused, and the message names the first such household. Other wrong dates can't be told from true ones, so any date within those limits is taken at its word.
 
+## The next round
+
+Without `--carry`, each run starts afresh, and a few withdrawals can change most people's homes. To keep what was agreed, save the first round's plan:
+
+    tmp/swap-circles examples/riverside.json --earliest 2027-03-01 --json > tmp/plan.json
+
+Delete from its `circles` any that weren't agreed. Here the one circle was, so the file stays as it is. There's no need to correct its totals, choice numbers, statuses, waiting list or changes, which are ignored.
+
+Then bring the households up to date. A tenant withdraws by emptying `can_move` or being removed, and declines a home by dropping the wish. Two weeks later, in examples/riverside_later.json, Dunn has been removed, with 1 Dock Street in `homes_gone`. Farah has joined, and Evans would take Farah's home.
+
+    tmp/swap-circles examples/riverside_later.json --earliest 2027-03-15 --carry tmp/plan.json
+
+prints
+
+    5 of 5 households can move, in 2 circles.
+    This is the best possible plan around the carried circles.
+
+    Circle 1, moving on 2027-04-01 (fallback)
+      Abbott  2 Alder Row    -> 9 Birch Lane   (choice 1)
+      Bello   9 Birch Lane   -> 5 Cedar Court  (choice 1)
+      Chen    5 Cedar Court  -> 2 Alder Row    (choice 2)
+      No fallback if anyone withdraws.
+
+    Circle 2, moving on 2027-05-01 (new)
+      Evans  7 Elm Yard   -> 3 Fern Walk  (choice 2)
+      Farah  3 Fern Walk  -> 7 Elm Yard   (choice 2)
+      No fallback if anyone withdraws.
+
+    Changes
+      Chen  1 Dock Street on 2027-04-01  -> 2 Alder Row on 2027-04-01
+      Dunn  2 Alder Row on 2027-04-01    -> no move
+
+So the office phones Chen and Dunn about their promises, and proposes circle 2. Adding `--json` gives the PLAN for a third round.
+
+A circle or fallback *stands* if each member is still listed in its old home, still wishes and qualifies for its new one, and they share a day, the earliest or later.
+
+| Status | Meaning |
+|-|-|
+| `kept` | The agreed circle stands. |
+| `fallback` | It doesn't, and this is the best of its fallbacks in PLAN that does, on today's input. The first listed wins a tie. |
+| `new` | It was chosen among everybody who isn't in one of those. |
+
+A carried circle keeps its date if that still suits all of its members, and otherwise takes their first shared day. Nobody joins, displaces or regroups it, and `--max-circle` doesn't apply to it. Its choice numbers and fallbacks are worked out afresh.
+
+`Changes` lists, in PLAN's order, each member of an agreed circle whose new home or day now differs, even one who is no longer listed. In JSON, each has `household`, `was` and `now`. The last two have a `home` and a `date`, and `now` is null for no move.
+
+A circle that's dated before the earliest day is taken as done, and ignored. But if one of its members is still listed in its old home, the run is refused. Then update that household if it moved, or delete the circle from PLAN if it didn't. A PLAN is also refused if it isn't in the form that `--json` prints, has a household or home in two circles, has moves that don't make one circle of 2 to 6, or has a fallback that isn't a circle of the remaining members in their same homes.
+
 ## How it chooses
+
+With `--carry`, all of this applies among the households that aren't carried.
 
 Plans are compared by the number of households that move, then by the total days that those have waited, then by the ranks of the wishes granted, and last by having shorter circles. Each only breaks ties in those before it.
 
@@ -76,15 +129,17 @@ The output says whether the plan is the best possible or only the best found. It
 
 With 20 wishes each, 10,000 households take about 15 seconds, and 100,000 take about 30 seconds and 700 MB. Circles of 6 take several times as long. Where wishes are dense, up to about half of the time goes on better choices.
 
+Carrying most of a plan takes a fraction of that time, and carrying little takes about as long. To keep it so, a later round tries less hard to solve groups exactly once three have proved too hard, when the plan can no longer be shown to be the best that way.
+
 ## What's proved, and what's tested
 
-The proofs start from the households as they were read, and end at the report's entries, before those become text or JSON. They cover the runs that finish.
+The proofs start from the households and the agreed circles as they were read, and end at the report's entries, before those become text or JSON. They cover the runs that finish.
 
-These rules are **checked on every run**, before anything is printed, against the households and limits that the planner was given. It's **proved** that a plan passes the check if it keeps them, and only then:
+These rules are **checked on every run**, before anything is printed, against the households and limits that the planner was given. It's **proved** that a plan passes the check if it keeps them, and only then. They cover carried circles too, on today's input:
 - Every home that's given up is taken by exactly one household, and nobody takes a home that isn't given up.
 - Nobody is in two chosen circles, and no home is promised in two.
 - Each mover wished for the new home, meets its landlord's conditions, and doesn't already live there.
-- A circle is a single circle within the size limit, and its moves are listed in order around it.
+- A circle is a single circle within the size limit, which is 6 for a carried one, and its moves are listed in order around it.
 - A circle's day is one that all of its members listed, and isn't before the earliest day.
 - A fallback keeps the same rules on the same day, is smaller, and has only its circle's remaining members. No member has two.
 
@@ -96,17 +151,21 @@ These are **proved**, with no check at run time:
 - Everybody who doesn't move is listed as waiting exactly once, and nobody else is.
 - A household that's told that it has no moving day, no usable wish or no possible circle really has none.
 - The report's entries have the plan's dates, households, homes and choice numbers, and the planner's reasons and verdict on whether the plan is the best.
-- A list of households is accepted exactly when no household or home is listed twice, and no wish is repeated, for one's own home or for one that isn't listed.
+- A list of households is accepted exactly when no household or home is listed twice, no listed home is gone, and no wish is repeated, for one's own home or for one that's neither listed nor gone.
 - Its waiting dates are accepted exactly when none is before 1950 or after the earliest moving day, and no plan is made from any others.
+- An agreed circle that stands is in the plan as `kept`, with each member's promised home, and on its day if that suits them all. If it doesn't stand and any of its fallbacks in PLAN does, one of those is in the plan in the same way, as `fallback`. Every other circle is `new`.
+- A member of an agreed circle that isn't done is under Changes exactly when the plan doesn't give it its promised home on its promised day, and nobody else is. The entry has that promise, and the household's move in the plan, if it has one.
+- The agreed circles that are left out as done are exactly those before the earliest day, and they're refused exactly when one has a member who is still in its old home.
 
 The rest is **only tested**, mostly against slow versions that try everything on exchanges of up to 30 households, and by an independent script on ones of up to 10,000:
-- Reading the JSON and the options, passing them to the planner, and printing the report, with its totals and the order of its lists.
+- Reading the JSON and the options, finding the faults in a PLAN, passing them to the planner, and printing the report, with its totals and the order of its lists.
 - The search's plans pass both checks. If one didn't, the program would stop with exit code 101 and print no plan.
 - A plan that's called the best possible is. The search for circles is proved, but not scoring them, choosing among them, or that a plan from a sample is never called the best. Plans are compared with every possible one only on exchanges of up to 18 households.
-- No circle, alone or with any one other, could be regrouped so that all of them still move with a lower total of choice numbers.
+- No new circle, alone or with any one other new one, could be regrouped so that all of them still move with a lower total of choice numbers.
 - If everybody can have their first choice at once, they do, and the plan is called the best possible.
 - A higher `--max-circle` never gives a worse plan.
-- The fallback that's offered is the best one, and a circle moves on the first day that its members share.
+- The fallback that's offered is the best one, and so is one that's carried. A circle moves on the first day that its members share, unless it keeps an agreed day.
+- Those who aren't carried get a plan that keeps the rules in this list, as if they were the whole exchange.
 - A household that's told that its circles' other members are needed elsewhere is in some circle.
-- Nobody is left waiting who could join a chosen circle that has room, or take the place in one of a household that has waited less.
+- Nobody is left waiting who could join a new circle that has room, or take the place in one of a household that has waited less.
 - Large groups favor long waiters. Where they compete for direct swaps into scarce homes and could all move, the tests ask that they all do. Where it takes circles of three, they ask for 96%, even among dates that are centuries apart.

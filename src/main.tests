@@ -253,3 +253,34 @@ test "a plan that's printed with --carry can be carried in its turn, and nothing
       == CommandResult { stdout: before_changes.replace("(fallback)", "(kept)") }
   })
 }
+
+const riverside_later: [u8] = embed "../examples/riverside_later.json"
+
+const riverside_later_text = """
+  5 of 5 households can move, in 2 circles.
+  This is the best possible plan around the carried circles.
+
+  Circle 1, moving on 2027-04-01 (fallback)
+    Abbott  2 Alder Row    -> 9 Birch Lane   (choice 1)
+    Bello   9 Birch Lane   -> 5 Cedar Court  (choice 1)
+    Chen    5 Cedar Court  -> 2 Alder Row    (choice 2)
+    No fallback if anyone withdraws.
+
+  Circle 2, moving on 2027-05-01 (new)
+    Evans  7 Elm Yard   -> 3 Fern Walk  (choice 2)
+    Farah  3 Fern Walk  -> 7 Elm Yard   (choice 2)
+    No fallback if anyone withdraws.
+
+  Changes
+    Chen  1 Dock Street on 2027-04-01  -> 2 Alder Row on 2027-04-01
+    Dunn  2 Alder Row on 2027-04-01    -> no move
+
+  """
+
+test "the two rounds in the README go as it says" with scenarios {
+  with_tool(() => {
+    write_file("plan", run_command("in --earliest 2027-03-01 --json").stdout)
+    expect run_command("--earliest 2027-03-15 --carry plan", input: riverside_later)
+      == CommandResult { stdout: riverside_later_text }
+  })
+}
