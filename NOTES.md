@@ -1,7 +1,9 @@
 # Notes
 
 ## Open questions about the spec
-None.
+`--avoid-weekends` was asked to put every weekend circle off until Monday. In two cases that would break a rule below, so the circle stays on its weekend day:
+- **A member can't move on that Monday** (rule 4). Should the circle take a later weekday that they all share, where there is one? It doesn't, since that could be months away.
+- **A carried circle, kept or a fallback, was agreed for a weekend day that still suits its members** (rule 11). Should the option override that promise? For now, the office can agree on Monday with them and change the date in PLAN.
 
 ## Rules that must always hold
 1. Every home that's given up is taken by exactly one household, and nobody takes a home that isn't given up.
@@ -17,6 +19,8 @@ None.
 11. While my carried circle stands, I keep my promised home, whoever else joins or leaves, and my day while it suits us all.
 12. I'm listed under Changes exactly when my promised home or day has changed.
 13. Carried circles keep rules 1 to 5, on today's input.
+14. Avoiding weekends never changes whether I move, or which home I get.
+15. If my move would have been on a weekday anyway, avoiding weekends doesn't change its day.
 
 ## Other rules
 - A direct swap is a circle of two.
@@ -24,14 +28,14 @@ None.
 - The number who move comes before waiting, even if a long waiter loses to a larger circle.
 - A fallback has only its circle's remaining members, and is a single circle, even where they could form two.
 - If all of the households can have their first choices at once, they get them, and the plan is called the best possible. That means every household in the input that isn't carried, and the first wish that it listed.
-- A new circle moves on the first day that all of its members share, even if they were regrouped from others. So does a carried one whose date no longer suits, even if that day is sooner. A circle's fallbacks keep its day.
+- A new circle moves on the first day that all of its members share, even if they were regrouped from others. So does a carried one whose date no longer suits, even if that day is sooner. With `--avoid-weekends`, either is put off from a Saturday or Sunday until the Monday after, if all of its members can move then. A circle's fallbacks keep its day.
 - If several fallbacks are possible, the one offered is the best by the same order as plans. It covers one withdrawal.
 - The whole input is refused for an unknown field, an id that's listed twice, or a wish that's repeated, for one's own home or for a home that's neither listed nor in `homes_gone`. A repeated wish is refused even if its home is gone.
 - A wish that the household doesn't qualify for isn't a mistake. It's skipped, and later wishes keep their ranks.
 - Ids and the names of papers are compared exactly, including case and spaces.
 - Mistakes are reported in this order: the households, their waiting dates, a PLAN that can't be read or is at fault, and a past circle whose member is still in its old home.
 - The same input and options, including the earliest day, always give the same plan. Reordering the households may give another.
-- A circle is printed from its member who comes first in the input. Circles are listed by moving day, and then in the order of those members. A fallback is printed from its member who comes first in its circle, as in the owner's cases.
+- A circle is printed from its member who comes first in the input. Circles are listed by the day that's printed, and then in the order of those members. A fallback is printed from its member who comes first in its circle, as in the owner's cases.
 - Those still waiting are listed by longest wait. In JSON, the reason for waiting is `no_moving_day`, `no_usable_wish`, `no_circle` or `not_chosen`, whichever applies first.
 - The parts of a PLAN that are ignored may be missing or hold anything. Any other missing or unknown field refuses it.
 - A PLAN's moves may be listed in any order, so long as they make one circle, and it may have several fallbacks for one member.
