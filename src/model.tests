@@ -40,6 +40,16 @@ pub fn moving_day(households: [Household], members: [Size]) -> Date? {
   day(0).through(day(30)).first_where(date => suits(households, members, date))
 }
 
+// The day that a new circle takes in place of `date`, to avoid weekends. day(0) is a Monday.
+pub fn put_off(households: [Household], members: [Size], date: Date) -> Date {
+  for monday in [7, 14, 21, 28] {
+    is_just_before = date == day(monday - 2) or date == day(monday - 1)
+    if is_just_before and suits(households, members, day(monday)) { return day(monday) }
+  }
+
+  date
+}
+
 // Returns the circle of these members, with its day and ranks.
 pub fn circle_of(households: [Household], members: [Size]) -> Circle {
   Circle {

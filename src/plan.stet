@@ -36,6 +36,11 @@ pub fn Swap.of(circle: Circle, status: Status) -> Swap {
 
 pub fn Swap.members(self) -> List<Size> { @moves.map(move => move.mover) }
 
+// Circles are listed by their day, and then by their first member's place in the input.
+pub fn in_listed_order(swaps: [Swap]) -> List<Swap> {
+  swaps.sorted_by(swap => (swap.date, swap.moves[0].mover))
+}
+
 // Each member takes the home of the next one, and the last that of the first.
 pub fn moves_of(members: [Size]) -> List<Move> {
   claim result.size == members.size

@@ -5,7 +5,7 @@ import ./carry { carries_all, carries_only }
 import ./choice { Effort }
 import ./circles { CircleSize, Finder, largest_circle }
 import ./exchange { Exchange, has_possible_waits }
-import ./plan { Fallback, Plan, Swap, moves_in, moves_of }
+import ./plan { Fallback, Plan, Swap, in_listed_order, moves_in, moves_of }
 import ./routes { Route }
 import ./score { Score }
 import ./waiting { Waiting, is_true_of, leaves_no_circle, left_waiting, lists_the_rest }
@@ -52,7 +52,7 @@ pub fn propose(
   chosen =
     choice.choose_around(carried.flat_map(swap => swap.members()), graph, max_size, effort, waits)
   new = chosen.circles.map(circle => Swap.of(circle, :new))
-  in_order = (carried + new).sorted_by(swap => (swap.date, swap.moves[0].mover))
+  in_order = in_listed_order(carried + new)
 
   // A carried circle may be longer than `max_size`, and so may its fallbacks.
   proof routes.graph_has_every_circle(graph, exchange.households, earliest, largest_circle)
