@@ -32,6 +32,7 @@ prints
 | `--earliest DATE` | The first day on which anyone may move. The default is tomorrow. |
 | `--max-circle N` | The most households in a new circle, from 2 to 6. The default is 4. |
 | `--carry PLAN` | Keeps the circles that were agreed in an earlier round. See [The next round](#the-next-round). |
+| `--avoid-weekends` | Puts Saturday and Sunday moves off until Monday, where it can. See [Avoiding weekends](#avoiding-weekends). |
 | `--json` | Prints JSON, with `households`, `moving`, `is_best`, `circles` and `waiting`. With `--carry`, it also has `changes`, and each circle has a `status`. |
 
 It exits with 0 even if nobody can move, with 1 for a mistake in the input or the PLAN, with 2 for a bad option or a file that can't be read, and with 3 if the output can't be written.
@@ -112,6 +113,14 @@ A carried circle keeps its date if that still suits all of its members, and othe
 `Changes` lists, in PLAN's order, each member of an agreed circle whose new home or day now differs, even one who is no longer listed. In JSON, each has `household`, `was` and `now`. The last two have a `home` and a `date`, and `now` is null for no move.
 
 A circle that's dated before the earliest day is taken as done, and ignored. But if one of its members is still listed in its old home, the run is refused. Then update that household if it moved, or delete the circle from PLAN if it didn't. A PLAN is also refused if it isn't in the form that `--json` prints, has a household or home in two circles, has moves that don't make one circle of 2 to 6, or has a fallback that isn't a circle of the remaining members in their same homes.
+
+## Avoiding weekends
+
+With `--avoid-weekends`, a circle that would have moved on a Saturday or Sunday moves on the Monday after, and its fallbacks go with it. Public holidays count as ordinary days. A circle stays at the weekend in two cases, so the office should still look out for those dates:
+- One of its members doesn't have that Monday in `can_move`. No later weekday is tried.
+- It's carried, as `kept` or `fallback`, and its agreed day still suits all of its members. To move it, agree on another day with them and change its `date` in PLAN.
+
+The Monday is printed in place of the weekend day, with no mark. The circles' order and numbers, and `Changes`, go by the days that are printed. Everything else is as without the option: who moves where, the fallbacks, the statuses, those still waiting and the verdict. An earliest day at a weekend is still taken as given for waiting dates, and for telling which circles are done.
 
 ## How it chooses
 

@@ -9,6 +9,7 @@ import ./circles { CircleSize }
 import ./exchange { InputError }
 import ./planner
 import ./report { Report }
+import ./weekends
 
 // Finds circles of tenants who could each move into the next one's home.
 data Options {
@@ -16,6 +17,7 @@ data Options {
   earliest: Date?,             // the first day on which anyone may move (default: tomorrow)
   max_circle: CircleSize = 4,  // the most households in a circle
   carry: cli.File?,            // an earlier plan from --json, whose circles are kept if they stand
+  avoid_weekends: Bool,        // put weekend moves off to Monday if it suits all; agreed days stay
   json: Bool,                  // print JSON instead of text
 }
 
@@ -42,7 +44,8 @@ fn run(options: Options) -> Text {
     agreed.outstanding(agreed.parse(io.read(file.path())), listed, earliest)
   })
 
-  outcome = planner.propose(listed, earliest, options.max_circle, agreements: agreements else [])
+  usual = planner.propose(listed, earliest, options.max_circle, agreements: agreements else [])
+  outcome = if options.avoid_weekends { weekends.avoid(usual, agreements else []) } else { usual }
   proposals = Report(outcome, agreements)
   if options.json { proposals.to_json() } else { proposals.to_text() }
 }

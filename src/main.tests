@@ -150,10 +150,12 @@ fn run_case(name: Str, options: Str = "") -> CommandResult {
   run_command("--earliest 2027-03-01 {options}", input: case_file("{name}.json"))
 }
 
-// The run prints exactly NAME.txt.
-fn expect_case(name: Str, options: Str = "") {
-  expect run_case(name, options) == CommandResult { stdout: case_file("{name}.txt").utf8_lossy() }
+// A run that prints exactly NAME.txt.
+fn printing(name: Str) -> CommandResult {
+  CommandResult { stdout: case_file("{name}.txt").utf8_lossy() }
 }
+
+fn expect_case(name: Str, options: Str = "") { expect run_case(name, options) == printing(name) }
 
 test "a better choice never costs anybody a move" with scenarios {
   with_tool(() => expect_case("moves_before_ranks"))
@@ -282,5 +284,51 @@ test "the two rounds in the README go as it says" with scenarios {
     write_file("plan", run_command("in --earliest 2027-03-01 --json").stdout)
     expect run_command("--earliest 2027-03-15 --carry plan", input: riverside_later)
       == CommandResult { stdout: riverside_later_text }
+  })
+}
+
+test "--avoid-weekends moves a circle and its fallbacks to Monday, as text and as JSON"
+    with scenarios {
+  with_tool(() => {
+    expect_case("weekend_fallback", "--avoid-weekends")
+    expect_case("weekend_new_year", "--avoid-weekends --json")
+    expect run_command("--help").stdout.contains("--avoid-weekends")
+  })
+}
+
+test "a circle that's put off takes its usual place among Monday's" with scenarios {
+  with_tool(() => {
+    expect_case("weekend_order", "--avoid-weekends")
+    expect run_case("weekend_order") == printing("weekend_order_usual")
+  })
+}
+
+test "an earliest day at a weekend is still the limit for waiting dates" with scenarios {
+  options = "--earliest 2027-03-06 --avoid-weekends"
+  with_tool(() => {
+    expect run_command(options, input: case_file("weekend_earliest.json"))
+      == printing("weekend_earliest")
+    expect run_command(options, input: case_file("weekend_late_wait.json")) == refused(
+      "household Bello has waiting_since 2027-03-07, "
+        + "which is after the earliest moving day, 2027-03-06"
+    )
+  })
+}
+
+test "Changes has the Monday that's printed" with scenarios {
+  with_tool(() => {
+    expect run_carrying("weekend_carry", "--earliest 2027-03-01 --avoid-weekends")
+      == printing("weekend_carry")
+  })
+}
+
+test "a circle that's agreed for the earliest day, a Saturday, is neither done nor put off"
+    with scenarios {
+  input = case_file("weekend_earliest.json")
+  with_tool(() => {
+    write_file("plan", run_command("--earliest 2027-03-06 --json", input).stdout)
+    avoiding = run_command("--earliest 2027-03-06 --carry plan --avoid-weekends", input)
+    expect avoiding == run_command("--earliest 2027-03-06 --carry plan", input)
+    expect avoiding.stdout.contains("Circle 1, moving on 2027-03-06 (kept)")
   })
 }

@@ -1,0 +1,7 @@
+{"households": [
+  {"id": "Abbott", "people": 2, "waiting_since": "2024-05-10", "home": {"id": "Abbott home", "max_people": 4}, "wishes": ["Bello home"], "can_move": [{"first": "2027-03-10", "last": "2027-03-31"}]},
+  {"id": "Bello", "people": 2, "waiting_since": "2025-11-02", "home": {"id": "Bello home", "max_people": 4}, "wishes": ["Abbott home"], "can_move": [{"first": "2027-03-01", "last": "2027-03-31"}]},
+  {"id": "Chen", "people": 2, "waiting_since": "2023-02-20", "home": {"id": "Chen home", "max_people": 4}, "wishes": ["Dunn home", "Evans home"], "can_move": [{"first": "2027-03-11", "last": "2027-03-31"}]},
+  {"id": "Dunn", "people": 2, "waiting_since": "2026-01-15", "home": {"id": "Dunn home", "max_people": 4}, "wishes": ["Chen home"], "can_move": []},
+  {"id": "Evans", "people": 2, "waiting_since": "2012-08-14", "home": {"id": "Evans home", "max_people": 4}, "wishes": ["Chen home"], "can_move": [{"first": "2027-03-14", "last": "2027-03-31"}]}
+]}
