@@ -416,6 +416,15 @@ def promises(circles):
     }
 
 
+def changes(agreed, circles):
+    now = promises(circles)
+    return [
+        {"household": household, "was": was, "now": now.get(household)}
+        for household, was in promises(agreed).items()
+        if was != now.get(household)
+    ]
+
+
 def check_next_round(name, households, report, max_circle):
     """Carries most of the report's circles into another round. Returns its households and plan."""
     agreed = [circle for circle in report["circles"] if rng.random() < 0.9]
@@ -432,12 +441,8 @@ def check_next_round(name, households, report, max_circle):
         if not is_new(circle)
         for move in circle["moves"]
     ), "just the circles that stand are carried"
-    now = promises(later["circles"])
-    assert later["changes"] == [
-        {"household": household, "was": was, "now": now.get(household)}
-        for household, was in promises(agreed).items()
-        if was != now.get(household)
-    ], "just those whose move differs are listed"
+    changed = changes(agreed, later["circles"])
+    assert later["changes"] == changed, "just those whose move differs are listed"
     statuses = collections.Counter(circle["status"] for circle in later["circles"])
     print(f"{name}: {dict(statuses)}, and {len(later['changes'])} changes")
     assert len(statuses) == 3, "the test needs circles of every status"
@@ -448,6 +453,43 @@ def check_rounds(households, max_circles):
     report = run({"households": households}, f"--max-circle={max_circles[0]}")
     for number, max_circle in enumerate(max_circles[1:], 2):
         households, report = check_next_round(f"round {number}", households, report, max_circle)
+
+
+def check_put_off(document, agreed, *options):
+    """Works out from the usual report what --avoid-weekends prints, and returns the usual one."""
+    usual = run(document, *options)
+    by_id = {each["id"]: each for each in document["households"]}
+    promised, circles, fates = promises(agreed), [], collections.Counter()
+    for circle in usual["circles"]:
+        members, date = [by_id[move["household"]] for move in circle["moves"]], circle["date"]
+        to_monday = 7 - datetime.date.fromisoformat(date).weekday()
+        if to_monday > 2:
+            fate = "on a weekday"
+        elif not is_new(circle) and promised[members[0]["id"]]["date"] == date:
+            fate = "agreed"
+        elif not shared_days(members) >> (offset(date) + to_monday) & 1:
+            fate = "not free on Monday"
+        else:
+            fate, date = "put off", day(offset(date) + to_monday)
+        fates[fate] += 1
+        circles.append({**circle, "date": date})
+
+    position = {name: at for at, name in enumerate(by_id)}
+    circles.sort(key=lambda circle: (circle["date"], position[circle["moves"][0]["household"]]))
+    expected = {**usual, "circles": circles}
+    if agreed:
+        expected["changes"] = changes(agreed, circles)
+    assert run(document, *options, "--avoid-weekends") == expected
+    print(f"weekends: {dict(fates)}")
+    assert len(fates) == (4 if agreed else 3), "the test needs circles of every kind"
+    return usual
+
+
+def check_weekends(households):
+    report = check_put_off({"households": households}, [])
+    with open("plan.json", "w") as file:
+        json.dump(report, file)
+    check_put_off(next_round(households), report["circles"], "--carry=plan.json")
 
 
 def check_long_waiters(homes):
@@ -469,3 +511,4 @@ circles = check("first choices", first_choices(2000), 1, is_best=True)["circles"
 assert all(move["choice"] == 1 for circle in circles for move in circle["moves"])
 check_rounds(towns(2000), [4, 4])
 check_rounds(towns(1000), [6, 3, 4])
+check_weekends(strict_towns(1000))
