@@ -108,7 +108,7 @@ A circle or fallback *stands* if each member is still listed in its old home, st
 | `fallback` | It doesn't, and this is the best of its fallbacks in PLAN that does, on today's input. The first listed wins a tie. |
 | `new` | It was chosen among everybody who isn't in one of those. |
 
-A carried circle keeps its date if that still suits all of its members, and otherwise takes their first shared day. Nobody joins, displaces or regroups it, and `--max-circle` doesn't apply to it. Its choice numbers and fallbacks are worked out afresh.
+A carried circle keeps its date if that still suits all of its members, and otherwise takes their first shared day, which `--avoid-weekends` may put off. Nobody joins, displaces or regroups it, and `--max-circle` doesn't apply to it. Its choice numbers and fallbacks are worked out afresh.
 
 `Changes` lists, in PLAN's order, each member of an agreed circle whose new home or day now differs, even one who is no longer listed. In JSON, each has `household`, `was` and `now`. The last two have a `home` and a `date`, and `now` is null for no move.
 
@@ -165,6 +165,8 @@ These are **proved**, with no check at run time:
 - An agreed circle that stands is in the plan as `kept`, with each member's promised home, and on its day if that suits them all. If it doesn't stand and any of its fallbacks in PLAN does, one of those is in the plan in the same way, as `fallback`. Every other circle is `new`.
 - A member of an agreed circle that isn't done is under Changes exactly when the plan doesn't give it its promised home on its promised day, and nobody else is. The entry has that promise, and the household's move in the plan, if it has one.
 - The agreed circles that are left out as done are exactly those before the earliest day, and they're refused exactly when one has a member who is still in its old home.
+- Avoiding weekends changes only the circles' days and order. Nobody gains or loses a move or gets another home, and a move that's on a weekday keeps its day.
+- It puts a weekend circle off until the Monday after exactly when all of its members can move then and it isn't carried on its agreed day. Every other circle keeps its day.
 
 The rest is **only tested**, mostly against slow versions that try everything on exchanges of up to 30 households, and by an independent script on ones of up to 10,000:
 - Reading the JSON and the options, finding the faults in a PLAN, passing them to the planner, and printing the report, with its totals and the order of its lists.
@@ -173,7 +175,7 @@ The rest is **only tested**, mostly against slow versions that try everything on
 - No new circle, alone or with any one other new one, could be regrouped so that all of them still move with a lower total of choice numbers.
 - If everybody can have their first choice at once, they do, and the plan is called the best possible.
 - A higher `--max-circle` never gives a worse plan.
-- The fallback that's offered is the best one, and so is one that's carried. A circle moves on the first day that its members share, unless it keeps an agreed day.
+- The fallback that's offered is the best one, and so is one that's carried. A circle moves on the first day that its members share, unless it keeps an agreed day or is put off until Monday.
 - Those who aren't carried get a plan that keeps the rules in this list, as if they were the whole exchange.
 - A household that's told that its circles' other members are needed elsewhere is in some circle.
 - Nobody is left waiting who could join a new circle that has room, or take the place in one of a household that has waited less.

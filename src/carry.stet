@@ -57,7 +57,12 @@ spec fn can_be_carried(agreement: Agreement, households: [Household], earliest: 
 }
 
 // The swap keeps the agreed circle if that stands, and otherwise one of its fallbacks.
-spec fn carries(swap: Swap, agreement: Agreement, households: [Household], earliest: Date) -> Bool {
+pub spec fn carries(
+  swap: Swap,
+  agreement: Agreement,
+  households: [Household],
+  earliest: Date,
+) -> Bool {
   if stands(agreement.ring, households, earliest) {
     swap.status == :kept
       and keeps(swap.moves, swap.date, agreement.ring, agreement.date, households, earliest)
