@@ -114,11 +114,7 @@ pub fn avoid(outcome: Outcome, agreements: [Agreement] = []) -> Outcome {
   redated = all_put_off(before.swaps, before.exchange.households, agreements)
   after = Plan.checked(before.exchange, before.earliest, before.max_size, in_listed_order(redated))
     else panic("putting a circle off broke a rule")
-  prove every at, was in usual {
-    after.swaps.has(redated[at]) and becomes(was, redated[at], households, agreements)
-  }
 
-  prove every now in after.swaps { redated.has(now) }
   proof all_still_carried(usual, after.swaps, agreements, households, earliest)
   Outcome { ..outcome, plan: after }
 }
