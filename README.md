@@ -142,7 +142,9 @@ Carrying most of a plan takes a fraction of that time, and carrying little takes
 
 ## What's proved, and what's tested
 
-The proofs start from the households and the agreed circles as they were read, and end at the report's entries, before those become text or JSON. They cover the runs that finish.
+The proofs cover what happens after the input is read, and before the report is printed. They don't show that a run finishes, or how soon.
+
+Below, "possible" always means within the size limit. A household that's in no possible circle may still be in one with a higher `--max-circle`, and the best possible plan may then move more.
 
 These rules are **checked on every run**, before anything is printed, against the households and limits that the planner was given. It's **proved** that a plan passes the check if it keeps them, and only then. They cover carried circles too, on today's input:
 - Every home that's given up is taken by exactly one household, and nobody takes a home that isn't given up.
@@ -155,16 +157,16 @@ These rules are **checked on every run**, before anything is printed, against th
 It's also **checked on every run** that those left waiting can't form a circle within the size limit among themselves. It's **proved** that this check misses no such circle.
 
 These are **proved**, with no check at run time:
-- Unless it takes a sample, the search finds every circle within the size limit.
+- Unless it takes a sample, the search finds every possible circle among the households that it's given. With `--carry`, picking out those households and their wishes is only tested.
 - If a member withdraws and some of the others can form a circle, there's a fallback for that member.
 - Everybody who doesn't move is listed as waiting exactly once, and nobody else is.
 - A household that's told that it has no moving day, no usable wish or no possible circle really has none.
-- The report's entries have the plan's dates, households, homes and choice numbers, and the planner's reasons and verdict on whether the plan is the best.
-- A list of households is accepted exactly when no household or home is listed twice, no listed home is gone, and no wish is repeated, for one's own home or for one that's neither listed nor gone.
+- The report copies the plan's dates, households, homes, choice numbers, reasons for waiting and verdict correctly. Whether a plan that's called the best really is the best is only tested.
+- Once its fields have been read without a mistake, a list of households is accepted exactly when no household or home is listed twice, no listed home is gone, and no wish is repeated, for one's own home or for one that's neither listed nor gone.
 - Its waiting dates are accepted exactly when none is before 1950 or after the earliest moving day, and no plan is made from any others.
-- An agreed circle that stands is in the plan as `kept`, with each member's promised home, and on its day if that suits them all. If it doesn't stand and any of its fallbacks in PLAN does, one of those is in the plan in the same way, as `fallback`. Every other circle is `new`.
+- An agreed circle that stands is in the plan as `kept`, with each member's promised home, and on its day if that suits them all. Otherwise, if any of its fallbacks in PLAN stands, one of those is in the plan in the same way, as `fallback`. That needn't be the one that was printed for the member who withdrew. Every other circle is `new`.
 - A member of an agreed circle that isn't done is under Changes exactly when the plan doesn't give it its promised home on its promised day, and nobody else is. The entry has that promise, and the household's move in the plan, if it has one.
-- The agreed circles that are left out as done are exactly those before the earliest day, and they're refused exactly when one has a member who is still in its old home.
+- An agreed circle is left out as done exactly when it's dated before the earliest day. Such a circle refuses the run exactly when one of its members is still listed in its old home.
 - Avoiding weekends changes only the circles' days and order. Nobody gains or loses a move or gets another home, and a move that's on a weekday keeps its day.
 - It puts a weekend circle off until the Monday after exactly when all of its members can move then and it isn't carried on its agreed day. Every other circle keeps its day.
 
@@ -177,6 +179,6 @@ The rest is **only tested**, mostly against slow versions that try everything on
 - A higher `--max-circle` never gives a worse plan.
 - The fallback that's offered is the best one, and so is one that's carried. A circle moves on the first day that its members share, unless it keeps an agreed day or is put off until Monday.
 - Those who aren't carried get a plan that keeps the rules in this list, as if they were the whole exchange.
-- A household that's told that its circles' other members are needed elsewhere is in some circle.
+- A household that's told that its circles' other members are needed elsewhere really is in a possible circle.
 - Nobody is left waiting who could join a new circle that has room, or take the place in one of a household that has waited less.
 - Large groups favor long waiters. Where they compete for direct swaps into scarce homes and could all move, the tests ask that they all do. Where it takes circles of three, they ask for 96%, even among dates that are centuries apart.
