@@ -44,3 +44,16 @@ test "a member makes way by changing circles, but only a shorter waiter is left 
   households[4].waiting_since = day(-1)
   expect placed(households, [[0, 1], [2, 3]], 2) == [[0, 4], [2, 1]]
 }
+
+test "a household joins a circle whose members then go round the other way" {
+  expect placed(wishing([[1, 2], [2, 3], [0, 1], [0]]), [[0, 1, 2]], 4) == [[0, 2, 1, 3]]
+}
+
+test "a shorter waiter's place is taken, although the others then go round the other way" {
+  var households = wishing([[1, 4], [2, 0], [3, 1], [0], [2]])
+  households[1].waiting_since = day(-9)
+  expect placed(households, [[0, 1, 2, 3]], 4) is none
+
+  households[4].waiting_since = day(-1)
+  expect placed(households, [[0, 1, 2, 3]], 4) == [[2, 1, 0, 4]]
+}
