@@ -82,6 +82,23 @@ pub fn circles(households: [Household], max_size: Int) -> List<List<Size>> {
   })
 }
 
+// Whether a household that isn't in the plan could form a circle with all the members of one that
+// is, or with all but one who has waited less. `possible` are all the circles on the exchange.
+pub fn passes_over(households: [Household], possible: [List<Size>], plan: [List<Size>]) -> Bool {
+  moved = plan.flat_map(members => members)
+  possible.any(rival => {
+    [newcomer] = rival.filter(member => not moved.has(member)) else return false
+    plan.any(members => {
+      leavers = members.filter(member => not rival.has(member))
+      leavers.size <= 1
+        and rival.size == members.size + 1 - leavers.size
+        and leavers.all(
+          leaver => households[leaver].waiting_since > households[newcomer].waiting_since
+        )
+    })
+  })
+}
+
 // Plans compare by households moved, then days waited, then low ranks, and then number of circles.
 pub fn merit(households: [Household], plan: [List<Size>]) -> (Int, Int, Int, Int) {
   moved = plan.flat_map(members => members)

@@ -1,3 +1,4 @@
+import random
 import ./exchange { Exchange, Household }
 import ./model
 import ./samples { day, window, wishing }
@@ -56,4 +57,28 @@ test "a shorter waiter's place is taken, although the others then go round the o
 
   households[4].waiting_since = day(-1)
   expect placed(households, [[0, 1, 2, 3]], 4) == [[2, 1, 0, 4]]
+}
+
+test "whichever circles were chosen, nobody is left who could have a place in one, in any order" {
+  seed = each(0..300)
+  max_size = 2 + seed % 5
+  var households = samples.random_households(seed, 11, 6)
+  if seed % 2 == 0 {
+    for edit household in households { household.can_move.push(window(20, 20)) }
+  }
+
+  var rng = random.new(seed), possible = model.circles(households, max_size)
+  rng.shuffle(edit possible)
+  var chosen = List<List<Size>>()
+  for members in possible {
+    if chosen.all(other => not other.any(member => members.has(member))) { chosen.push(members) }
+  }
+
+  while placed(households, chosen, max_size) is some(better) {
+    expect model.merit(households, better) > model.merit(households, chosen)
+    expect better.all(members => members.size <= max_size)
+    chosen = better
+  }
+
+  expect not model.passes_over(households, possible, chosen)
 }

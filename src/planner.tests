@@ -190,13 +190,13 @@ fn expect_right(outcome: Outcome, households: [Household], max_size: CircleSize)
     expect model.merit(households, chosen) == model.best_merit(households, max_size)
   }
 
+  expect not model.passes_over(households, possible, chosen)
   expect_no_better_regrouping(chosen, households, possible)
   expect outcome.plan.swaps.map(swap => (swap.date, movers(swap)[0])).is_sorted()
   for swap in outcome.plan.swaps {
     expect possible.has(movers(swap))  // The model's circles begin with their lowest member.
     expect swap.date == model.moving_day(households, movers(swap))
     expect_best_fallbacks(swap, households, possible)
-    expect_nobody_passed_over(movers(swap), moved, households, max_size)
   }
 
   staying =
@@ -218,29 +218,6 @@ fn expect_no_better_regrouping(
       (_, _, preference, _) = model.merit(households, together)
       members = together.flat_map(circle => circle)
       expect model.lowest_rank_total(households, possible, members) == -preference
-    }
-  }
-}
-
-// Putting somebody who waits anywhere in the circle, beside its members or in place of one, never
-// gives a circle that moves more households, or as many who have waited longer.
-fn expect_nobody_passed_over(
-  members: [Size],
-  moved: [Size],
-  households: [Household],
-  max_size: Int,
-) {
-  (size, waited, _, _) = model.merit(households, [members])
-  for newcomer in 0..households.size {
-    if moved.has(newcomer) { continue }
-    for at in 0..size {
-      for leavers in 0..=1 {
-        changed = members[..at] + [Size(newcomer)] + members[at + leavers..]
-        if changed.size > max_size or model.rank_total(households, changed) is none { continue }
-        if model.moving_day(households, changed) is none { continue }
-        (new_size, new_waited, _, _) = model.merit(households, [changed])
-        expect (new_size, new_waited) <= (size, waited)
-      }
     }
   }
 }

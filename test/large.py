@@ -105,6 +105,16 @@ def first_choices(count):
     return households
 
 
+def popular_homes(seed):
+    """A hundred households, whose wishes lean toward the first homes."""
+    own, households = random.Random(seed), []
+    for number in range(100):
+        since = day(-own.randrange(3000))
+        each = household(number, [int(100 * own.random() ** 3) for _ in range(12)])
+        households.append({**each, "waiting_since": since})
+    return households
+
+
 def everybody_wants_everything(count):
     return [household(number, range(count)) for number in range(count)]
 
@@ -204,26 +214,33 @@ def check_waiting(entries, by_id, max_circle):
         assert (entry["reason"], entry["since"]) == (reason, by_id[name]["waiting_since"]), entry
 
 
+def can_go_round(members):
+    """Whether all of these households can form one circle, in any order."""
+    orders = ([members[0], *rest] for rest in itertools.permutations(members[1:]))
+    return shared_days(members) and any(
+        all(may_move(order[at - 1], each["home"]) for at, each in enumerate(order))
+        for order in orders
+    )
+
+
 def check_places(report, by_id, max_circle):
     """Checks that nobody who waits could join a circle, or take the place of a shorter waiter."""
-    days = {name: free_days(each) for name, each in by_id.items()}
-    from_home = {}
+    circle_at = {}
     for circle in report["circles"]:
         members = [by_id[move["household"]] for move in circle["moves"]]
-        for at, member in enumerate(members):
-            from_home[member["home"]["id"]] = members[at:] + members[:at]
-
-    def closes(others, last):
-        shared = functools.reduce(operator.and_, (days[each["id"]] for each in [*others, last]))
-        return shared and may_move(others[-1], last["home"]) and may_move(last, others[0]["home"])
+        circle_at.update({member["home"]["id"]: members for member in members})
 
     for entry in report["waiting"]:
-        name = entry["household"]
-        for members in filter(None, map(from_home.get, by_id[name]["wishes"])):
+        name, newcomer = entry["household"], by_id[entry["household"]]
+        for members in filter(None, map(circle_at.get, newcomer["wishes"])):
+            if not any(may_move(member, newcomer["home"]) for member in members):
+                continue
             if len(members) < max_circle:
-                assert not closes(members, by_id[name]), f"{name} could join a circle"
-            if members[-1]["waiting_since"] > entry["since"]:
-                assert not closes(members[:-1], by_id[name]), f"{name} was passed over"
+                assert not can_go_round([newcomer, *members]), f"{name} could join a circle"
+            for leaver in members:
+                if leaver["waiting_since"] > entry["since"]:
+                    others = [member for member in members if member is not leaver]
+                    assert not can_go_round([newcomer, *others]), f"{name} was passed over"
 
 
 def lowest_ranks(names, ranks, days, max_circle):
@@ -512,3 +529,5 @@ assert all(move["choice"] == 1 for circle in circles for move in circle["moves"]
 check_rounds(towns(2000), [4, 4])
 check_rounds(towns(1000), [6, 3, 4])
 check_weekends(strict_towns(1000))
+for seed in [3374, 4401]:
+    check(f"popular homes, seed {seed}", popular_homes(seed), 0.9)
