@@ -13,7 +13,7 @@
 5. If someone withdraws and some of the rest of us can still form a circle, we're offered one, and it keeps rules 1 to 4.
 6. We're never all left waiting when we could form a circle among ourselves.
 7. A plan that's called the best possible is: none with the same carried circles moves more households, or as many who have waited longer.
-8. I'm never left waiting when I could join a new circle that has room, or take the place in one of a household that has waited less.
+8. I'm never left waiting when I could join a new circle that has room, or take the place in one of a household that has waited less, in whatever order we'd then go round and on any day that we share.
 9. No plan is ever made from a waiting date that is after the earliest moving day or before 1950.
 10. My new circle, alone or with any one other new circle, could never be regrouped within the size limit so that we all still move and get better choices in total.
 11. While my carried circle stands, I keep my promised home, whoever else joins or leaves, and my day while it suits us all.

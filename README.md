@@ -128,7 +128,7 @@ With `--carry`, all of this applies among the households that aren't carried.
 
 Plans are compared by the number of households that move, then by the total days that those have waited, then by the ranks of the wishes granted, and last by having shorter circles. Each only breaks ties in those before it.
 
-Households that compete for circles form a group. Groups of up to about 12 are usually solved exactly, as are those of 20 with 5 wishes each, and sparser ones of up to 64. Others are searched by simulated annealing, on a sample of the circles if there are too many. Then those left out, longest wait first, join a circle that has room or take a shorter waiter's place, even if other members have to change circles to make way. On four generated exchanges of 500 to 2,000 households, the best found moved 93% or more of the most that any plan could.
+Households that compete for circles form a group. Groups of up to about 12 are usually solved exactly, as are those of 20 with 5 wishes each, and sparser ones of up to 64. Others are searched by simulated annealing, on a sample of the circles if there are too many. Then those left out, longest wait first, join a circle that has room or take a shorter waiter's place, even if the members then have to go round in another order or on another day, or to change circles to make way. On four generated exchanges of 500 to 2,000 households, the best found moved 93% or more of the most that any plan could.
 
 Then it looks for better choices. It searches again among just the keenest wishes, and keeps what does better by the order above. If everybody can have their first choice at once, this finds that plan, at any size. Last, it regroups circles until the members of no one or two of them could all move with a lower total of choice numbers.
 
@@ -180,5 +180,5 @@ The rest is **only tested**, mostly against slow versions that try everything on
 - The fallback that's offered is the best one, and so is one that's carried. A circle moves on the first day that its members share, unless it keeps an agreed day or is put off until Monday.
 - Those who aren't carried get a plan that keeps the rules in this list, as if they were the whole exchange.
 - A household that's told that its circles' other members are needed elsewhere really is in a possible circle.
-- Nobody is left waiting who could join a new circle that has room, or take the place in one of a household that has waited less.
+- Nobody is left waiting who could join a new circle that has room, or take the place in one of a household that has waited less, with its members in any order and on any day that they share.
 - Large groups favor long waiters. Where they compete for direct swaps into scarce homes and could all move, the tests ask that they all do. Where it takes circles of three, they ask for 96%, even among dates that are centuries apart.

@@ -102,35 +102,48 @@ fn Placer.apply(edit self, last: Change, changes: [Change]) {
 // Returns the ways for `seeker` to get one of its wishes, in circles that haven't been entered.
 fn Placer.changes_for(self, seeker: Size, follows: Size?, entered: Set<Size>) -> List<Change> {
   var changes = List<Change>()
-  for wish in @graph.wishes[seeker] {
-    index = @circle_of[wish.tenant] else continue
-    if entered.has(index) { continue }
+  for index in Set.of(@graph.wishes[seeker].filter_map(wish => @circle_of[wish.tenant])) {
+    members = @circles[index].members[..]
+    if entered.has(index) or members.all(member => @graph.rank_of(member, seeker) is none) {
+      continue
+    }
 
-    // These begin with the tenant, so they end with the rival who would have had the home.
-    at = @circles[index].members.find(wish.tenant) else panic("circle_of is up to date")
-    members = @circles[index].members[at..] + @circles[index].members[..at]
     if members.size < @max_size and @circle_with(members, seeker) is some(circle) {
       changes.push(Change { index, circle, leaver: none, follows })
     }
 
-    rival = members[members.size - 1]
-    if not @is_stuck[rival] and @circle_with(members[..members.size - 1], seeker) is some(circle) {
-      changes.push(Change { index, circle, leaver: rival, follows })
+    for leaver in members {
+      if @is_stuck[leaver] { continue }
+      circle = @circle_with(members.filter(member => member != leaver), seeker) else continue
+      changes.push(Change { index, circle, leaver, follows })
     }
   }
 
   changes
 }
 
-// Returns the circle of `others` followed by `last`, if they can form it.
-fn Placer.circle_with(self, others: [Size], last: Size) -> Circle? {
-  var rank_total = try @graph.rank_of(others[others.size - 1], last)
-  var mover = last, days = @graph.days[last]
-  for tenant in others {
-    rank_total += try @graph.rank_of(mover, tenant)
-    days = days.shared_with(@graph.days[tenant])
-    mover = tenant
-  }
+// Returns a circle of `others` and `last`, if they can form one in any order. It needn't be the
+// order with the best choices, since the circles are regrouped afterward.
+fn Placer.circle_with(self, take others: List<Size>, last: Size) -> Circle? {
+  rank_total = try @line_up(edit others, last, last)
+  var days = @graph.days[last]
+  for member in others { days = days.shared_with(@graph.days[member]) }
 
   Circle { members: others + [last], date: try days.first(), rank_total }
+}
+
+// Puts `between` in an order in which wishes lead from `mover`, through all of them, to the home of
+// `last`. It returns the sum of those wishes' ranks, or none if there's no such order.
+fn Placer.line_up(self, edit between: [Size], mover: Size, last: Size) -> Int? {
+  if between.is_empty() { return try @graph.rank_of(mover, last) }
+
+  for at in 0..between.size {
+    tenant = between[at]
+    rank = @graph.rank_of(mover, tenant) else continue
+    between.swap(0, at)
+    if @line_up(edit between[1..], tenant, last) is some(rest) { return rank + rest }
+    between.swap(0, at)
+  }
+
+  none
 }
