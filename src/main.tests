@@ -220,6 +220,24 @@ test "a circle is kept, falls back, is broken up or moves to a new day" with sce
   })
 }
 
+test "a member who withdraws, leaves or postpones leaves the others its own fallback"
+    with scenarios {
+  with_tool(() => {
+    for name in ["dropout_withdraws", "dropout_postpones"] {
+      expect run_carrying(name) == printing(name)
+    }
+
+    expect run_carrying("dropout_leaves", "--earliest 2027-03-01 --json")
+      == printing("dropout_leaves")
+  })
+}
+
+test "a member's fallback doesn't count if it has none, only declines, or the circle still stands"
+    with scenarios {
+  name = each("dropout_no_fallback", "dropout_only_declines", "dropout_still_stands")
+  with_tool(() => { expect run_carrying(name) == printing(name) })
+}
+
 test "a past circle is ignored, unless a member is still in its old home" with scenarios {
   with_tool(() => {
     expect run_carrying("carry_done", "--earliest 2027-03-10 --json")

@@ -1,0 +1,17 @@
+3 of 4 households can move, in 1 circle.
+This is the best possible plan around the carried circles.
+
+Circle 1, moving on 2027-11-01 (fallback)
+  Bello  Bello home  -> Chen home   (choice 1)
+  Chen   Chen home   -> Dunn home   (choice 1)
+  Dunn   Dunn home   -> Bello home  (choice 2)
+  No fallback if anyone withdraws.
+
+Still waiting
+  Abbott  since 2025-01-01  is in no possible circle
+
+Changes
+  Abbott  Bello home on 2027-03-01   -> no move
+  Bello   Chen home on 2027-03-01    -> Chen home on 2027-11-01
+  Chen    Dunn home on 2027-03-01    -> Dunn home on 2027-11-01
+  Dunn    Abbott home on 2027-03-01  -> Bello home on 2027-11-01
