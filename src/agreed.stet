@@ -22,7 +22,11 @@ spec fn is_chained(promises: [Promise]) -> Bool {
   }
 }
 
-pub data Agreement { date: Date, ring: Ring, fallbacks: List<Ring> }
+// The circle that was offered in case the member with the promise `without` withdrew.
+pub data FallbackRing { without: Promise, ring: Ring }
+
+pub data Agreement { date: Date, ring: Ring, fallbacks: List<FallbackRing> }
+  where fallbacks.all(fallback => ring.promises.has(fallback.without))
 
 // The report's form. What's raw is ignored, since the office's deletions leave it out of date.
 data PlanFile {
@@ -107,13 +111,14 @@ fn ring_of(moves: [FileMove]) -> Ring? {
 }
 
 // Returns none unless it's a circle of the ring's remaining members, in their same homes.
-fn fallback_of(fallback: FileFallback, ring: Ring) -> Ring? {
+fn fallback_of(fallback: FileFallback, ring: Ring) -> FallbackRing? {
+  without = try ring.promises.first_where(member => member.household == fallback.without)
   remaining = ring.promises.filter(member => member.household != fallback.without)
   is_inside = fallback.moves.all(move => {
     remaining.any(member => member.household == move.household and member.from == move.from)
   })
 
-  if is_inside and remaining.size < ring.promises.size { ring_of(fallback.moves) } else { none }
+  if is_inside { FallbackRing { without, ring: try ring_of(fallback.moves) } } else { none }
 }
 
 // Returns none unless the promises make one circle of 2 to 6 households, in whatever order.

@@ -40,7 +40,8 @@ test "a circle is read with its date and fallbacks, and its moves may come in an
   expect agreement.date == day(5)
   expect agreement.ring.promises.map(each => each.household) == ["h0", "h2", "h1"]
   expect agreement.ring.in_order.map(each => each.household) == ["h0", "h1", "h2"]
-  expect agreement.fallbacks.map(each => each.in_order) == [
+  expect agreement.fallbacks.map(each => each.without) == [agreement.ring.promises[1]]
+  expect agreement.fallbacks.map(each => each.ring.in_order) == [
     [
       Promise { household: "h0", from: "home0", to: "home1" },
       Promise { household: "h1", from: "home1", to: "home0" },

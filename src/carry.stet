@@ -1,6 +1,6 @@
 // What becomes of a circle that was agreed in an earlier round, on today's input.
 import time { Date }
-import ./agreed { Agreement, Promise, Ring }
+import ./agreed { Agreement, FallbackRing, Promise, Ring }
 import ./circles { Circle }
 import ./conditions { meets_conditions }
 import ./exchange { Exchange, Household }
@@ -53,7 +53,33 @@ spec fn keeps(
 // The agreed circle stands, or one of its fallbacks does.
 spec fn can_be_carried(agreement: Agreement, households: [Household], earliest: Date) -> Bool {
   stands(agreement.ring, households, earliest)
-    or any ring in agreement.fallbacks { stands(ring, households, earliest) }
+    or any fallback in agreement.fallbacks { stands(fallback.ring, households, earliest) }
+}
+
+// The member is no longer listed in its old home, or can no longer move on the agreed day.
+spec fn has_dropped_out(
+  member: Promise,
+  agreed_date: Date,
+  households: [Household],
+  earliest: Date,
+) -> Bool {
+  not any household in households {
+    member.is_for(household) and can_move_on(household, agreed_date, earliest)
+  }
+}
+
+// The fallback is for a member who has dropped out, or else none that stands is.
+spec fn takes_precedence(
+  fallback: FallbackRing,
+  agreement: Agreement,
+  households: [Household],
+  earliest: Date,
+) -> Bool {
+  has_dropped_out(fallback.without, agreement.date, households, earliest)
+    or not any other in agreement.fallbacks {
+      has_dropped_out(other.without, agreement.date, households, earliest)
+        and stands(other.ring, households, earliest)
+    }
 }
 
 // The swap keeps the agreed circle if that stands, and otherwise one of its fallbacks.
@@ -67,8 +93,33 @@ pub spec fn carries(
     swap.status == :kept
       and keeps(swap.moves, swap.date, agreement.ring, agreement.date, households, earliest)
   } else {
-    swap.status == :fallback and any ring in agreement.fallbacks {
-      keeps(swap.moves, swap.date, ring, agreement.date, households, earliest)
+    swap.status == :fallback and any fallback in agreement.fallbacks {
+      keeps(swap.moves, swap.date, fallback.ring, agreement.date, households, earliest)
+        and takes_precedence(fallback, agreement, households, earliest)
+    }
+  }
+}
+
+// If one member alone drops out, and the circle no longer stands, then the others get a fallback
+// that was printed for that member, if one stands.
+pub proof fn honors_printed_fallback(
+  swaps: [Swap],
+  agreement: Agreement,
+  printed: FallbackRing,
+  households: [Household],
+  earliest: Date,
+) {
+  require carries_all(swaps, [agreement], households, earliest)
+  require not stands(agreement.ring, households, earliest)
+  require agreement.fallbacks.has(printed) and stands(printed.ring, households, earliest)
+  require every member in agreement.ring.promises {
+    has_dropped_out(member, agreement.date, households, earliest) == (member == printed.without)
+  }
+
+  claim any swap in swaps {
+    any fallback in agreement.fallbacks {
+      fallback.without == printed.without
+        and keeps(swap.moves, swap.date, fallback.ring, agreement.date, households, earliest)
     }
   }
 }
@@ -138,16 +189,23 @@ fn carried(
   }
 
   var best: Circle? = none
-  for at, ring in agreement.fallbacks {
+  for at, fallback in agreement.fallbacks {
     invariant (best is not none)
-      == any tried in agreement.fallbacks[..at] { stands(tried, households, earliest) }
+      == any tried in agreement.fallbacks[..at] { stands(tried.ring, households, earliest) }
     invariant if best is some(circle) {
       any tried in agreement.fallbacks {
-        keeps(moves_of(circle.members), circle.date, tried, agreement.date, households, earliest)
+        keeps(
+          moves_of(circle.members),
+          circle.date,
+          tried.ring,
+          agreement.date,
+          households,
+          earliest,
+        )
       }
     }
 
-    circle = standing(ring, agreement.date, exchange, earliest, graph) else continue
+    circle = standing(fallback.ring, agreement.date, exchange, earliest, graph) else continue
     if best is some(rival) and Score.of(rival, waits) >= Score.of(circle, waits) { continue }
     best = circle
   }

@@ -1,4 +1,6 @@
+import random
 import ./exchange { Household }
+import ./model
 import ./plan { Status }
 import ./samples { agreement, day, window, wishing }
 
@@ -43,15 +45,15 @@ test "a circle or a fallback keeps its day if that suits, and otherwise takes th
   var households = wishing([[1], [0], []])
   households[1].can_move = [window(2, 4), window(8, 9)]
   expect carry(households, agreement([0, 1], agreed_day)) == (:kept, [0, 1], day(expected))
-  expect carry(households, agreement([0, 1, 2], agreed_day, [[0, 1]]))
+  expect carry(households, agreement([0, 1, 2], agreed_day, [(2, [0, 1])]))
     == (:fallback, [0, 1], day(expected))
 }
 
 test "the best fallback that stands is carried, and the first listed wins a tie" {
   // h3 has withdrawn, and h0 can swap with h1 or with h2 for the same total of choices.
   var households = wishing([[1, 2], [9, 0], [0], []])
-  one = agreement([0, 1, 2, 3], 0, [[0, 1], [0, 2], [0, 1, 2]])
-  other = agreement([0, 1, 2, 3], 0, [[0, 2], [0, 1]])
+  one = agreement([0, 1, 2, 3], 0, [(3, [0, 1]), (3, [0, 2]), (3, [0, 1, 2])])
+  other = agreement([0, 1, 2, 3], 0, [(3, [0, 2]), (3, [0, 1])])
   expect carry(households, one)?.1 == [0, 1] and carry(households, other)?.1 == [0, 2]
 
   households[1].wishes = ["home0"]
@@ -62,4 +64,27 @@ test "the best fallback that stands is carried, and the first listed wins a tie"
 
   households[1].wishes.push("home2")
   expect carry(households, one)?.1 == [0, 1, 2]
+}
+
+// Everybody wishes for every home, so most fallbacks stand, whichever member they were meant for.
+test "whoever drops out or declines, the model's fallback is carried" {
+  seed = each(0..400)
+  members = List.filled_by(3 + seed % 4, number => number)
+  var rng = random.new(seed)
+  before = members.map(number => {
+    others = members.filter(other => other != number)
+    samples.household(number, rng.sample(others, others.size), days_waited: rng.below(2))
+  })
+
+  fallbacks = List.filled_by(8, _ => {
+    drawn = rng.sample(members, 3 + rng.below(members.size - 2))
+    (drawn[0], copy drawn[1..])
+  })
+
+  agreed_circle = agreement(members, rng.below(12), fallbacks)
+  listed = samples.next_round(before, seed)
+  waits = score.waits_until(day(0), listed)
+  swap = carried(agreed_circle, listed, day(0), WishGraph(listed, day(0)), waits)
+  expect swap.map(each => ("{each.status.name}", each.members(), each.date))
+    == model.carried(listed.households, agreed_circle)
 }

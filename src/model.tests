@@ -164,12 +164,22 @@ fn standing(households: [Household], promises: [Promise]) -> List<Size>? {
   members
 }
 
+fn has_dropped_out(households: [Household], member: Promise, agreed_date: Date) -> Bool {
+  at = households.find_where(each => each.id == member.household) else return true
+  households[at].home.id != member.from or not suits(households, [at], agreed_date)
+}
+
 // Returns the status, the members and the day of what's carried of an agreed circle.
 pub fn carried(households: [Household], agreement: Agreement) -> (Text, List<Size>, Date)? {
   var status = "kept", best = standing(households, agreement.ring.promises)
   if best is none {
     status = "fallback"
-    for members in agreement.fallbacks.filter_map(each => standing(households, each.promises)) {
+    of_dropouts = agreement.fallbacks
+      .filter(each => has_dropped_out(households, each.without, agreement.date))
+      .filter_map(each => standing(households, each.ring.promises))
+    of_anybody = agreement.fallbacks.filter_map(each => standing(households, each.ring.promises))
+    rivals = if of_dropouts.is_empty() { of_anybody } else { of_dropouts }
+    for members in rivals {
       if best is some(rival) and merit(households, [rival]) >= merit(households, [members]) {
         continue
       }

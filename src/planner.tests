@@ -470,7 +470,8 @@ fn agreements_from(
   var rng = random.new(seed)
   listed = Exchange(households)
   propose(listed, day(0), max_size).plan.swaps.filter(_ => rng.below(5) > 0).map(swap => {
-    fallbacks = swap.fallbacks.map(each => each.moves.map(move => Int(move.mover)))
+    fallbacks =
+      swap.fallbacks.map(each => (Int(each.without), each.moves.map(move => Int(move.mover))))
     samples.agreement(
       movers(swap).map(mover => Int(mover)),
       time.days_between(day(0), swap.date),

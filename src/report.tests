@@ -85,7 +85,7 @@ fn second_round(agreements: List<Agreement>) -> Report {
 }
 
 test "a second round has statuses, its own verdict, and the changes" {
-  expect second_round([samples.agreement([0, 1, 10], 4, [[0, 1]])]).to_text() == """
+  expect second_round([samples.agreement([0, 1, 10], 4, [(10, [0, 1])])]).to_text() == """
     2 of 2 households can move, in 1 circle.
     This is the best possible plan around the carried circles.
 

@@ -1,7 +1,7 @@
 // Made-up households for the other tests.
 import random
 import time { Date }
-import ./agreed { Agreement, Promise, Ring }
+import ./agreed { Agreement, FallbackRing, Promise, Ring }
 import ./circles { CircleSize, Finder }
 import ./exchange { Exchange, Home, Household, Id, Window }
 import ./groups { Group, split }
@@ -44,9 +44,18 @@ fn ring(members: [Int]) -> Ring {
   Ring.of(promises) else panic("tests agree on circles of 2 to 6")
 }
 
-// The households with these numbers agreed that each would take the next one's home.
-pub fn agreement(members: [Int], offset: Int = 0, fallbacks: [List<Int>] = []) -> Agreement {
-  Agreement { date: day(offset), ring: ring(members), fallbacks: fallbacks.map(each => ring(each)) }
+// The households with these numbers agreed that each would take the next one's home. Each
+// fallback has the member that it's for, and then its own members.
+pub fn agreement(members: [Int], offset: Int = 0, fallbacks: [(Int, List<Int>)] = []) -> Agreement {
+  whole = ring(members)
+  Agreement {
+    date: day(offset),
+    ring: whole,
+    fallbacks: fallbacks.map(((without, rest)) => FallbackRing {
+      without: whole.promises[members.find(without) else panic("a fallback is for a member")],
+      ring: ring(rest),
+    }),
+  }
 }
 
 // Sizes, dates and waits are drawn from a few values, so that they often clash or tie.

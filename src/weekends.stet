@@ -29,7 +29,7 @@ spec fn was_promised(household: Id, date: Date, agreements: [Agreement]) -> Bool
 spec fn promises_day(agreement: Agreement, household: Id, date: Date) -> Bool {
   agreement.date == date
     and (is_member(household, agreement.ring)
-      or any ring in agreement.fallbacks { is_member(household, ring) })
+      or any fallback in agreement.fallbacks { is_member(household, fallback.ring) })
 }
 
 spec fn is_member(household: Id, ring: Ring) -> Bool {
@@ -149,7 +149,7 @@ fn days_promised(agreement: Agreement) -> List<(Id, Date)> {
     }
   }
 
-  promises = agreement.ring.promises + agreement.fallbacks.flat_map(ring => ring.promises)
+  promises = agreement.ring.promises + agreement.fallbacks.flat_map(each => each.ring.promises)
   promises.map(promise => (promise.household, agreement.date))
 }
 
@@ -222,7 +222,7 @@ proof fn still_carries(
     carries(now, agreement, households, earliest)
   }
 
-  prove every ring in agreement.fallbacks { ring.promises.has(ring.in_order[0]) }
+  prove every each in agreement.fallbacks { each.ring.promises.has(each.ring.in_order[0]) }
   prove if carries(was, agreement, households, earliest) and was.date == agreement.date {
     has_agreed_day(was, households, agreements)
   }

@@ -43,7 +43,7 @@ test "a carried circle or fallback is put off only if its agreed day no longer s
   (agreed_day, expected) = each((5, 5), (13, 13), (6, 7), (2, 7), (8, 8))
   listed = pair_free_on([window(5, 5), window(7, 30)])
   expect days_of(listed, [agreement([0, 1], agreed_day)]) == [day(expected)]
-  expect days_of(listed, [agreement([0, 1, 2], agreed_day, [[0, 1]])]) == [day(expected)]
+  expect days_of(listed, [agreement([0, 1, 2], agreed_day, [(2, [0, 1])])]) == [day(expected)]
 }
 
 test "one circle's agreed Saturday doesn't hold another there" {

@@ -410,11 +410,24 @@ def standing(moves, by_id):
             return members if shared_days(members) else None
 
 
+def dropouts(circle, by_id):
+    """The members who are no longer listed in their old homes, or can't move on the agreed day."""
+    return {
+        move["household"]
+        for move in circle["moves"]
+        if not (each := by_id.get(move["household"]))
+        or each["home"]["id"] != move["from"]
+        or not free_days(each) >> offset(circle["date"]) & 1
+    }
+
+
 def carried(circle, by_id):
     """Each move that's carried of an agreed circle, as a household, a home, a day and a status."""
     members, status = standing(circle["moves"], by_id), "kept"
     if not members:
-        fallbacks = filter(None, (standing(each["moves"], by_id) for each in circle["fallbacks"]))
+        stand = [each for each in circle["fallbacks"] if standing(each["moves"], by_id)]
+        due = [each for each in stand if each["without"] in dropouts(circle, by_id)]
+        fallbacks = (standing(each["moves"], by_id) for each in due or stand)
         members, status = max(fallbacks, key=merit, default=None), "fallback"
     if not members:
         return []
