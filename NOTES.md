@@ -21,6 +21,7 @@
 13. Carried circles keep rules 1 to 5, on today's input.
 14. Avoiding weekends never changes whether I move, or which home I get.
 15. If my move would have been on a weekday anyway, avoiding weekends doesn't change its day.
+16. If one member alone drops out and our circle no longer stands, we get a fallback that was printed for that member, if one stands.
 
 ## Other rules
 - A direct swap is a circle of two.
@@ -40,4 +41,3 @@
 - The parts of a PLAN that are ignored may be missing or hold anything. Any other missing or unknown field refuses it.
 - A PLAN's moves may be listed in any order, so long as they make one circle, and it may have several fallbacks for one member.
 - Circles that are done are checked for faults like the rest of the PLAN.
-- Any fallback in PLAN that stands may be carried, whichever member it was meant for.

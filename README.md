@@ -100,12 +100,12 @@ prints
 
 So the office phones Chen and Dunn about their promises, and proposes circle 2. Adding `--json` gives the PLAN for a third round.
 
-A circle or fallback *stands* if each member is still listed in its old home, still wishes and qualifies for its new one, and they share a day, the earliest or later.
+A circle or fallback *stands* if each member is still listed in its old home, still wishes and qualifies for its new one, and they share a day, the earliest or later. A member has *dropped out* if it's no longer listed in its old home, or can no longer move on the agreed day. Declining a home isn't dropping out.
 
 | Status | Meaning |
 |-|-|
-| `kept` | The agreed circle stands. |
-| `fallback` | It doesn't, and this is the best of its fallbacks in PLAN that does, on today's input. The first listed wins a tie. |
+| `kept` | The agreed circle stands, even if on another day. |
+| `fallback` | It doesn't, and this is one of its fallbacks in PLAN that does. Those printed for a member who has dropped out come before all others, even larger ones. Within either kind it's the best on today's input, and the first listed wins a tie. |
 | `new` | It was chosen among everybody who isn't in one of those. |
 
 A carried circle keeps its date if that still suits all of its members, and otherwise takes their first shared day, which `--avoid-weekends` may put off. Nobody joins, displaces or regroups it, and `--max-circle` doesn't apply to it. Its choice numbers and fallbacks are worked out afresh.
@@ -164,7 +164,7 @@ These are **proved**, with no check at run time:
 - The report copies the plan's dates, households, homes, choice numbers, reasons for waiting and verdict correctly. Whether a plan that's called the best really is the best is only tested.
 - Once its fields have been read without a mistake, a list of households is accepted exactly when no household or home is listed twice, no listed home is gone, and no wish is repeated, for one's own home or for one that's neither listed nor gone.
 - Its waiting dates are accepted exactly when none is before 1950 or after the earliest moving day, and no plan is made from any others.
-- An agreed circle that stands is in the plan as `kept`, with each member's promised home, and on its day if that suits them all. Otherwise, if any of its fallbacks in PLAN stands, one of those is in the plan in the same way, as `fallback`. That needn't be the one that was printed for the member who withdrew. Every other circle is `new`.
+- An agreed circle that stands is in the plan as `kept`, with each member's promised home, and on its day if that suits them all. Otherwise, if any of its fallbacks in PLAN stands, one of those is in the plan in the same way, as `fallback`. It's one for a member who has dropped out, if any of those stands. Every other circle is `new`.
 - A member of an agreed circle that isn't done is under Changes exactly when the plan doesn't give it its promised home on its promised day, and nobody else is. The entry has that promise, and the household's move in the plan, if it has one.
 - An agreed circle is left out as done exactly when it's dated before the earliest day. Such a circle refuses the run exactly when one of its members is still listed in its old home.
 - Avoiding weekends changes only the circles' days and order. Nobody gains or loses a move or gets another home, and a move that's on a weekday keeps its day.
@@ -177,7 +177,7 @@ The rest is **only tested**, mostly against slow versions that try everything on
 - No new circle, alone or with any one other new one, could be regrouped so that all of them still move with a lower total of choice numbers.
 - If everybody can have their first choice at once, they do, and the plan is called the best possible.
 - A higher `--max-circle` never gives a worse plan.
-- The fallback that's offered is the best one, and so is one that's carried. A circle moves on the first day that its members share, unless it keeps an agreed day or is put off until Monday.
+- The fallback that's offered is the best one, and one that's carried is the best of its kind. A circle moves on the first day that its members share, unless it keeps an agreed day or is put off until Monday.
 - Those who aren't carried get a plan that keeps the rules in this list, as if they were the whole exchange.
 - A household that's told that its circles' other members are needed elsewhere really is in a possible circle.
 - Nobody is left waiting who could join a new circle that has room, or take the place in one of a household that has waited less, with its members in any order and on any day that they share.

@@ -82,7 +82,7 @@ spec fn takes_precedence(
     }
 }
 
-// The swap keeps the agreed circle if that stands, and otherwise one of its fallbacks.
+// The swap keeps the agreed circle if that stands, and otherwise a fallback that takes precedence.
 pub spec fn carries(
   swap: Swap,
   agreement: Agreement,
@@ -171,7 +171,8 @@ pub fn all_carried(
   swaps
 }
 
-// Returns the agreed circle if it stands, or else the first of its best fallbacks that do.
+// Returns the agreed circle if it stands, or else the first of its best fallbacks that do. Those
+// for a member who has dropped out come before all others.
 fn carried(
   agreement: Agreement,
   exchange: Exchange,
@@ -188,10 +189,15 @@ fn carried(
     return Swap.of(circle, :kept)
   }
 
-  var best: Circle? = none
+  var best: Circle? = none, is_best_for_dropout = false
   for at, fallback in agreement.fallbacks {
     invariant (best is not none)
       == any tried in agreement.fallbacks[..at] { stands(tried.ring, households, earliest) }
+    invariant is_best_for_dropout == any tried in agreement.fallbacks[..at] {
+      has_dropped_out(tried.without, agreement.date, households, earliest)
+        and stands(tried.ring, households, earliest)
+    }
+
     invariant if best is some(circle) {
       any tried in agreement.fallbacks {
         keeps(
@@ -202,15 +208,34 @@ fn carried(
           households,
           earliest,
         )
+          and has_dropped_out(tried.without, agreement.date, households, earliest)
+            == is_best_for_dropout
       }
     }
 
     circle = standing(fallback.ring, agreement.date, exchange, earliest, graph) else continue
-    if best is some(rival) and Score.of(rival, waits) >= Score.of(circle, waits) { continue }
+    is_for_dropout = is_dropout(fallback.without, agreement.date, exchange, earliest, graph)
+    merit = (is_for_dropout, Score.of(circle, waits))
+    if best is some(rival) and (is_best_for_dropout, Score.of(rival, waits)) >= merit { continue }
     best = circle
+    is_best_for_dropout = is_for_dropout
   }
 
   Swap.of(try best, :fallback)
+}
+
+fn is_dropout(
+  member: Promise,
+  agreed_date: Date,
+  exchange: Exchange,
+  earliest: Date,
+  graph: WishGraph,
+) -> Bool {
+  proved require graph.describes(exchange.households, earliest)
+  claim result == has_dropped_out(member, agreed_date, exchange.households, earliest)
+
+  mover = member.mover(exchange) else return true
+  not graph.days[mover].contains(agreed_date)
 }
 
 // Returns the ring's circle if it stands. It moves on `agreed_date` if that suits everybody.

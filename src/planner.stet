@@ -42,7 +42,8 @@ pub fn propose(
   }
 
   // An agreed circle that stands keeps its homes, and its day if it can. So does a fallback of one
-  // that doesn't. No other circle is called kept or a fallback.
+  // that doesn't, and it's for a member who has dropped out if any of those stands. No other circle
+  // is called kept or a fallback.
   claim carries_all(result.plan.swaps, agreements, exchange.households, earliest)
   claim carries_only(result.plan.swaps, agreements, exchange.households, earliest)
 
