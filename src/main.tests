@@ -264,6 +264,26 @@ test "a faulty plan exits with 1 and an unreadable one with 2, after the househo
   })
 }
 
+test "a second --carry is a bad option, even for the same file" with scenarios {
+  options = each("--carry march --carry april", "--carry=march --json --carry=march")
+  with_tool(() => {
+    write_file("march", case_file("carry_twice.march.json"))
+    write_file("april", case_file("carry_twice.april.json"))
+    refusal = run_case("carry_twice", options)
+    expect refusal.exit_code == 2 and refusal.stdout == "" and refusal.stderr.contains("--carry")
+  })
+}
+
+test "of any other option that's repeated, the last counts" with scenarios {
+  with_tool(() => {
+    expect run_command(
+      "in --earliest 2027-04-11 --max-circle 2 --earliest 2027-03-01 --max-circle 4"
+    ) == CommandResult { stdout: riverside_text }
+    expect run_case("weekend_new_year", "--json --avoid-weekends --json --avoid-weekends")
+      == printing("weekend_new_year")
+  })
+}
+
 test "a plan that's printed with --carry can be carried in its turn, and nothing changes"
     with scenarios {
   with_tool(() => {
