@@ -34,7 +34,8 @@
 - The whole input is refused for an unknown field, an id that's listed twice, or a wish that's repeated, for one's own home or for a home that's neither listed nor in `homes_gone`. A repeated wish is refused even if its home is gone.
 - A wish that the household doesn't qualify for isn't a mistake. It's skipped, and later wishes keep their ranks.
 - Ids and the names of papers are compared exactly, including case and spaces.
-- Mistakes are reported in this order: the households, their waiting dates, a PLAN that can't be read or is at fault, and a past circle whose member is still in its old home.
+- If an option other than `--carry` is repeated, its last value counts.
+- Mistakes are reported in this order: the options, the households, their waiting dates, a PLAN that can't be read or is at fault, and a past circle whose member is still in its old home.
 - The same input and options, including the earliest day, always give the same plan. Reordering the households may give another.
 - A circle is printed from its member who comes first in the input. Circles are listed by the day that's printed, and then in the order of those members. A fallback is printed from its member who comes first in its circle, as in the owner's cases.
 - Those still waiting are listed by longest wait. In JSON, the reason for waiting is `no_moving_day`, `no_usable_wish`, `no_circle` or `not_chosen`, whichever applies first.

@@ -31,7 +31,7 @@ prints
 | `FILE` | The households. Without it, they're read from standard input. |
 | `--earliest DATE` | The first day on which anyone may move. The default is tomorrow. |
 | `--max-circle N` | The most households in a new circle, from 2 to 6. The default is 4. |
-| `--carry PLAN` | Keeps the circles that were agreed in an earlier round. See [The next round](#the-next-round). |
+| `--carry PLAN` | Keeps the circles that were agreed in an earlier round. It can only be given once. See [The next round](#the-next-round). |
 | `--avoid-weekends` | Puts Saturday and Sunday moves off until Monday, where it can. See [Avoiding weekends](#avoiding-weekends). |
 | `--json` | Prints JSON, with `households`, `moving`, `is_best`, `circles` and `waiting`. With `--carry`, it also has `changes`, and each circle has a `status`. |
 

@@ -28,6 +28,19 @@ Options is cli.Cli {
   carry as "--carry PLAN"
 }
 
+// The last use of an option is the one that counts, which for --carry would lose the promises in
+// the other plans. Its field isn't a List, since the help would then say that it can be repeated.
+fn read_options() -> Options {
+  options = cli.read<Options>("swap-circles")
+  words = Env.args()
+  before_operands = words[..words.find_where(word => word == "--") else words.size]
+  if before_operands.count(word => word == "--carry" or word.starts_with("--carry=")) > 1 {
+    fail cli.invalid("swap-circles", "--carry can only be given once")
+  }
+
+  options
+}
+
 fn tomorrow() -> Date {
   today = zone.local(system.time_zone()).to_local(Clock.now()).date
   today.plus_days(1) else panic("the clock is before the year 10000")
@@ -56,7 +69,7 @@ fn report_error(exit_code: u8, message: Str) -> u8 {
 }
 
 fn main() -> u8 {
-  options = cli.read<Options>("swap-circles") catch e { return cli.report(e) }
+  options = read_options() catch e { return cli.report(e) }
   output = run(options) catch e {
     return match e {
       InputError(mistake) => report_error(1, mistake.message())

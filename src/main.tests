@@ -274,6 +274,14 @@ test "a second --carry is a bad option, even for the same file" with scenarios {
   })
 }
 
+test "a file that's called --carry isn't a second use of the option" with scenarios {
+  with_tool(() => {
+    write_file("--carry", case_file("carry_kept.json"))
+    write_file("plan", case_file("carry_kept.plan.json"))
+    expect run_command("--earliest 2027-03-01 --carry plan -- --carry") == printing("carry_kept")
+  })
+}
+
 test "of any other option that's repeated, the last counts" with scenarios {
   with_tool(() => {
     expect run_command(
