@@ -165,6 +165,11 @@ test "a fallback is a single circle, even where the rest could form two" with sc
   with_tool(() => expect_case("split_fallback", "--max-circle 5"))
 }
 
+test "days may be split, repeated and out of order, and the gaps between them still count"
+    with scenarios {
+  with_tool(() => expect_case("split_days"))
+}
+
 fn refused(message: Str) -> CommandResult {
   CommandResult { exit_code: 1, stderr: "swap-circles: {message}\n" }
 }
