@@ -1,3 +1,4 @@
+import random
 import ./samples { day, window }
 
 type Offset = Int where 0 <= it < 20
@@ -42,4 +43,27 @@ test "added days are covered, and no others become so" (
   expect both.covers(added)
   expect both.covers(Days([window(offset, offset)], day(0)))
     == covers(windows_of(ours + theirs), day(offset))
+}
+
+// The search sees nothing of a household's ranges but this value. So if it's the same, then the
+// plan is, and the work that it takes.
+test "the same days are the same value, however they're split, ordered or repeated" (
+  spans: List<(Offset, Length)>,
+  seed: Int,
+) {
+  var rng = random.new(seed), whole = List<Window>(), pieces = List<Window>()
+  scale = each(1, 8, 50)
+  for (start, length) in spans {
+    last = scale * (start + length)
+    var first = scale * start
+    whole.push(window(first, last))
+    while first <= last {
+      end = min(last, first + rng.below(2 * scale))
+      pieces.grow_by(1 + rng.below(2), window(first, end))
+      first = end + rng.below(2)
+    }
+  }
+
+  rng.shuffle(edit pieces)
+  expect Days(pieces, day(3)) == Days(whole, day(3))
 }
