@@ -22,6 +22,7 @@
 14. Avoiding weekends never changes whether I move, or which home I get.
 15. If my move would have been on a weekday anyway, avoiding weekends doesn't change its day.
 16. If one member alone drops out and our circle no longer stands, we get a fallback that was printed for that member, if one stands.
+17. How my days are split into ranges never changes the plan.
 
 ## Other rules
 - A direct swap is a circle of two.

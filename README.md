@@ -50,7 +50,7 @@ It exits with 0 even if nobody can move, with 1 for a mistake in the input or th
        "can_move": [{"first": "2027-03-15", "last": "2027-05-15"}]}
     ]}
 
-`wishes` are the homes that the household would accept, best first. `can_move` has any number of date ranges, which include both ends. A `home` holds its landlord's conditions for whoever moves in. Only `max_people` is required, and limits include their ends.
+`wishes` are the homes that the household would accept, best first. `can_move` has any number of date ranges, which include both ends. Only the days count, so it makes no difference how they're split, ordered or repeated. A `home` holds its landlord's conditions for whoever moves in. Only `max_people` is required, and limits include their ends.
 
 | The home's condition | The household's field |
 |-|-|
@@ -177,6 +177,7 @@ The rest is **only tested**, mostly against slow versions that try everything on
 - No new circle, alone or with any one other new one, could be regrouped so that all of them still move with a lower total of choice numbers.
 - If everybody can have their first choice at once, they do, and the plan is called the best possible.
 - A higher `--max-circle` never gives a worse plan.
+- The same days give the same plan, however they're split into ranges.
 - The fallback that's offered is the best one, and one that's carried is the best of its kind. A circle moves on the first day that its members share, unless it keeps an agreed day or is put off until Monday.
 - Those who aren't carried get a plan that keeps the rules in this list, as if they were the whole exchange.
 - A household that's told that its circles' other members are needed elsewhere really is in a possible circle.

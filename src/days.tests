@@ -21,7 +21,7 @@ test "the shared days are exactly those in both lists, from the earliest day on"
   expected = day(earliest)
     .through(day(30))
     .filter(date => covers(windows_of(ours), date) and covers(windows_of(theirs), date))
-  expect both.windows.flat_map(each => each.first.through(each.last)) == expected
+  expect day(-9).through(day(30)).filter(date => both.contains(date)) == expected
   expect both.first() == expected.first()
   expect both.is_empty() == expected.is_empty()
 }
@@ -30,6 +30,16 @@ test "windows that touch share one day, and neighbors share none" {
   early = Days([window(0, 5)], day(0))
   expect early.shared_with(Days([window(5, 9)], day(0))).first() == day(5)
   expect early.shared_with(Days([window(6, 9)], day(0))).is_empty()
+}
+
+test "a window can begin and end on any day of a block, or at either end of the calendar" {
+  start = try each(Date.of(0, 1, 1), Date.of(1969, 11, 1), Date.of(9999, 6, 15))
+  dates = start.through(try start.plus_days(199))
+  first = each(0..70)
+  last = each(first, first + 1, first + 63, first + 64, 199)
+  days = Days([Window { first: dates[first], last: dates[last] }], start)
+  expect dates.filter(date => days.contains(date)) == dates[first..=last]
+  expect days.first() == dates[first]
 }
 
 test "added days are covered, and no others become so" (

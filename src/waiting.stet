@@ -81,7 +81,9 @@ pub fn left_waiting(plan: Plan, graph: WishGraph) -> List<Waiting> {
 
   in_circles = Set.of(not_chosen)
   prove every household in staying {
-    is_true_of(reason_for(household, graph, in_circles.has(household)), household, plan)
+    if reason_for(household, graph, in_circles.has(household)) returns reason {
+      is_true_of(reason, household, plan)
+    }
   } by {
     prove if graph.wishes[household].size > 0 {
       has_wish(graph.wishes[household], graph.wishes[household][0].tenant)
