@@ -61,3 +61,12 @@ assert report == plan
 seconds, report = timed([{**each, "can_move": single_days(0.5)} for each in year], 4, 2 * usual)
 print(f"half of a year, scattered: {seconds:.1f} s")
 assert report["moving"] == plan["moving"]
+
+# Two tenants would take any of the other homes, and everybody else wishes for just their two.
+star = [household(at, range(2, 3000) if at < 2 else [0, 1], [days(0, 30)]) for at in range(3000)]
+_, swaps = timed(star, 2)
+assert swaps["moving"] == 4
+for max_circle in range(3, 7):
+    seconds, report = timed(star, max_circle, max_circle * usual)
+    print(f"two who would take any home, in circles of up to {max_circle}: {seconds:.1f} s")
+    assert report == swaps
