@@ -50,6 +50,23 @@ def single_days(share):
     return [days(offset, offset) for offset in rng.sample(range(365), int(share * 365))]
 
 
+def with_long_lists(seed, count=1500):
+    """A few tenants, anywhere in the input, would take most homes or any. The others wish for some
+    of their homes, and maybe for one more, and may have days of their own."""
+    own = random.Random(seed)
+    keen = own.sample(range(count), 2 + seed % 3)
+    length, extras, latest = own.choice([count * 3 // 4, count]), seed % 2, own.choice([0, 30])
+    households = []
+    for number in range(count):
+        if number in keen:
+            households.append(household(number, own.sample(range(count), length), [days(0, 70)]))
+        else:
+            wishes = own.choices(keen, k=3) + own.sample(range(count), extras)
+            first = own.randint(0, latest)
+            households.append(household(number, wishes, [days(first, first + 20)]))
+    return households
+
+
 year = [household(number, rng.sample(range(200), 50), [days(0, 364)]) for number in range(200)]
 usual, plan = timed(year, 4)
 print(f"a year as one range: {usual:.1f} s")
@@ -70,3 +87,7 @@ for max_circle in range(3, 7):
     seconds, report = timed(star, max_circle, max_circle * usual)
     print(f"two who would take any home, in circles of up to {max_circle}: {seconds:.1f} s")
     assert report == swaps
+
+for seed in range(6):
+    seconds, report = timed(with_long_lists(seed), 6, 5 * usual)
+    print(f"long lists, seed {seed}: {report['moving']} move, in {seconds:.1f} s")
