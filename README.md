@@ -128,7 +128,7 @@ With `--carry`, all of this applies among the households that aren't carried.
 
 Plans are compared by the number of households that move, then by the total days that those have waited, then by the ranks of the wishes granted, and last by having shorter circles. Each only breaks ties in those before it.
 
-Households that compete for circles form a group. Groups of up to about 12 are usually solved exactly, as are those of 20 with 5 wishes each, and sparser ones of up to 64. Others are searched by simulated annealing, on a sample of the circles if there are too many. Then those left out, longest wait first, join a circle that has room or take a shorter waiter's place, even if the members then have to go round in another order or on another day, or to change circles to make way. On four generated exchanges of 500 to 2,000 households, the best found moved 93% or more of the most that any plan could.
+Households that compete for circles form a group. Groups of up to about 12 are usually solved exactly, as are those of 20 with 5 wishes each, and sparser ones of up to 64. Others are searched by simulated annealing, on a sample of the circles if there are too many. Circles through a household with over 100 usable wishes, and over 8 times as many as is usual, are sampled too, unless its group may be small enough to solve exactly. Then those left out, longest wait first, join a circle that has room or take a shorter waiter's place, even if the members then have to go round in another order or on another day, or to change circles to make way. On four generated exchanges of 500 to 2,000 households, the best found moved 93% or more of the most that any plan could.
 
 Then it looks for better choices. It searches again among just the keenest wishes, and keeps what does better by the order above. If everybody can have their first choice at once, this finds that plan, at any size. Last, it regroups circles until the members of no one or two of them could all move with a lower total of choice numbers.
 

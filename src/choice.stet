@@ -3,6 +3,7 @@ import ./anneal
 import ./circles { Circle, CircleSize, Finder, Limits }
 import ./exact
 import ./groups
+import ./hubs
 import ./pairs
 import ./places
 import ./score { Score }
@@ -135,7 +136,7 @@ fn extended(
     free = graph.everybody().filter(household => not moving.has(household))
     if free.is_empty() { return choice }
 
-    listing = finder.list_among(free, effort.limits_for(free.size))
+    listing = hubs.list_circles(edit finder, free, effort.limits_for(free.size))
     choice.add_from(listing.circles, free.size, effort, waits)
 
     // A sample may miss circles among those who are left over, so they get another round.

@@ -23,7 +23,12 @@ pub data Limits { listed_each: Int, sampled_each: Int } where listed_each >= 1, 
 
 pub data Listing { circles: List<Circle>, is_complete: Bool }
 
-data Goal { max_size: CircleSize, max_found: Int, is_random: Bool = false }
+data Goal {
+  max_size: CircleSize,
+  max_found: Int,
+  is_random: Bool = false,
+  max_tries: Int = Int.max_value(),  // How many of a household's wishes a random search may try.
+}
 
 // What's known about the number of moves that it takes to get from a household to the one where the
 // search started. The counts only serve to skip dead ends, so they can ignore dates.
@@ -141,6 +146,42 @@ pub fn Finder.list_among(edit self, households: [Size], limits: Limits) -> Listi
   for household in crowded { @is_open[household] = false }
 
   Listing { circles, is_complete: crowded.is_empty() }
+}
+
+// Returns circles of these households that begin with `start`. For each of its wishes, it draws up
+// to `count` that grant that wish. A draw looks at no more than `tries` of any other's wishes.
+pub fn Finder.sample_by_wish(
+  edit self,
+  start: Size,
+  households: [Size],
+  count: Int,
+  tries: Int,
+) -> List<Circle> {
+  proved require @is_idle()
+  claim @is_idle()
+
+  for household in households { @is_open[household] = true }
+
+  @measure_distances_to(start)
+  graph = @graph
+  var circles = List<Circle>(), seen = Set<List<Size>>()
+  @path.push(start)
+  for at, wish in graph.wishes[start] {
+    days = graph.days[start].shared_with(graph.days[wish.tenant])
+    for draw in 0..count {
+      max_size = @max_size - (at + draw) % (@max_size - 1)
+      if not @can_return(wish.tenant, max_size - 1) { continue }
+      goal = Goal { max_size, max_found: 1, is_random: true, max_tries: tries }
+      @extend_path(wish.tenant, days, wish.rank, goal)
+      circle = @found.pop() else continue
+      if seen.add(circle.members) { circles.push(circle) }
+    }
+  }
+
+  _ = @path.pop()
+  for household in households { @is_open[household] = false }
+
+  circles
 }
 
 // Returns those of these households that can form a circle with any others on the exchange.
@@ -272,7 +313,7 @@ fn Finder.try_wishes(edit self, mover: Size, days: Days, rank_total: Int, goal: 
       }
     }
 
-    if @found.size == goal.max_found { return }
+    if @found.size == goal.max_found or (goal.is_random and turn == goal.max_tries) { return }
     Wish { tenant, rank } = wishes[(skipped + turn) % wishes.size]
     moves = goal.max_size - @path.size
     if not @can_return(tenant, moves) or @path.has(tenant) { continue }

@@ -119,6 +119,17 @@ def everybody_wants_everything(count):
     return [household(number, range(count)) for number in range(count)]
 
 
+def with_any_home(households, count):
+    """A few of the tenants would take any home, and half of the others wish for one of theirs."""
+    keen = rng.sample(households, count)
+    for each in households:
+        if each in keen:
+            each["wishes"] = [other["home"]["id"] for other in households if other is not each]
+        elif rng.random() < 0.5:
+            each["wishes"] = list(dict.fromkeys([rng.choice(keen)["home"]["id"], *each["wishes"]]))
+    return households
+
+
 def ladder():
     """Everybody wants a home one rung up. The only household that would move down can't do so on a
     day that suits the second rung, so billions of paths fail at their last step."""
@@ -544,3 +555,4 @@ check_rounds(towns(1000), [6, 3, 4])
 check_weekends(strict_towns(1000))
 for seed in [3374, 4401]:
     check(f"popular homes, seed {seed}", popular_homes(seed), 0.9)
+check("any home", with_any_home(strict_towns(1000), 5), 0.69, max_circle=5)
