@@ -1,6 +1,6 @@
 // Why a household isn't in the plan, so that it knows what might help.
 import time { Date }
-import ./circles { Finder }
+import ./circles { CircleSize, Finder }
 import ./exchange { Household }
 import ./plan { Plan }
 import ./routes { Route }
@@ -71,7 +71,7 @@ pub fn left_waiting(plan: Plan, graph: WishGraph) -> List<Waiting> {
   proof routes.graph_has_every_circle(graph, households, plan.earliest, plan.max_size)
   staying = those_staying(plan)
   var finder = Finder(graph, plan.max_size)
-  not_chosen = finder.those_in_any_circle(staying)
+  not_chosen = those_in_circles(staying, graph, plan.max_size)
   if not finder.circles_among(not_chosen).is_empty() { panic("the search overlooked a circle") }
 
   // A circle of those who stay would have only members that are in a circle, so it was looked for.
@@ -93,6 +93,28 @@ pub fn left_waiting(plan: Plan, graph: WishGraph) -> List<Waiting> {
   staying.sorted_by(household => households[household].waiting_since).map(household => {
     Waiting { household, reason: reason_for(household, graph, in_circles.has(household)) }
   })
+}
+
+// Returns those of these households that are in any circle. Short circles are tried first, since
+// looking for a long one may mean reading a list that has every home on the exchange.
+fn those_in_circles(households: [Size], graph: WishGraph, max_size: CircleSize) -> List<Size> {
+  claim every route: Route {
+    if route.is_circle_in(graph) and route.members.size <= max_size {
+      every member in route.members {
+        if households.has(member) { result.has(member) }
+      }
+    }
+  }
+
+  in_shorter: List<Size> = if max_size > 2 {
+    those_in_circles(households, graph, max_size - 1)
+  } else {
+    []
+  }
+
+  known = Set.of(in_shorter)
+  var finder = Finder(graph, max_size)
+  in_shorter + finder.those_in_any_circle(households.filter(household => not known.has(household)))
 }
 
 fn those_staying(plan: Plan) -> List<Size> {
