@@ -1,9 +1,7 @@
 # Notes
 
 ## Open questions about the spec
-`--avoid-weekends` was asked to put every weekend circle off until Monday. In two cases that would break a rule below, so the circle stays on its weekend day:
-- **A member can't move on that Monday** (rule 4). Should the circle take a later weekday that they all share, where there is one? It doesn't, since that could be months away.
-- **A carried circle, kept or a fallback, was agreed for a weekend day that still suits its members** (rule 11). Should the option override that promise? For now, the office can agree on Monday with them and change the date in PLAN.
+None.
 
 ## Rules that must always hold
 1. Every home that's given up is taken by exactly one household, and nobody takes a home that isn't given up.
@@ -27,6 +25,7 @@
 ## Other rules
 - A direct swap is a circle of two.
 - A new circle has at most 4 households, unless the user asks for 2 to 6. That limit doesn't apply to a carried circle or to its fallbacks. Without `--carry`, every circle is new.
+- The report doesn't name the size limit, though its verdict and its reasons for waiting go by it.
 - The number who move comes before waiting, even if a long waiter loses to a larger circle.
 - A fallback has only its circle's remaining members, and is a single circle, even where they could form two.
 - If all of the households can have their first choices at once, they get them, and the plan is called the best possible. That means every household in the input that isn't carried, and the first wish that it listed.

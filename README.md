@@ -138,6 +138,12 @@ The output says whether the plan is the best possible or only the best found. It
 
 With 20 wishes each, 10,000 households take about 15 seconds, and 100,000 take about 30 seconds and 700 MB. Circles of 6 take several times as long. Where wishes are dense, up to about half of the time goes on better choices.
 
+Some exchanges still take longer than their size suggests:
+- **Dense wishes with long circles.** Even 100 households with 50 wishes each take about 10 seconds at `--max-circle 6`.
+- **Scattered days over several years.** Days that adjoin cost no more than one range, apart from reading them. A random half of one year takes under a tenth longer than the whole year, of five years about a quarter longer, and of twenty nearly twice as long.
+- **Tenants who'd take any home, when everybody wants theirs.** With two of them, 3,000 households take about 2 seconds by default, and 4 at `--max-circle 6`. For 30,000 that's 20 seconds and a minute, and for 100,000 a little more. With twenty of them among 3,000, it's about 20 seconds at `--max-circle 6`, and with a hundred about 40.
+- **Long lists that are searched in full.** That happens if most households' lists are long, or if the group may be small enough to solve exactly. The time can then grow with the lists' length.
+
 Carrying most of a plan takes a fraction of that time, and carrying little takes about as long. To keep it so, a later round tries less hard to solve groups exactly once three have proved too hard, when the plan can no longer be shown to be the best that way.
 
 ## What's proved, and what's tested
