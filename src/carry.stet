@@ -334,6 +334,8 @@ proof fn graph_decides(
   claim stands_on(ring, date, exchange.households, earliest) == can_go_round(members, date, graph)
 
   households = exchange.households[..]
+
+  // Each promise is of the next member's home, so keeping it comes down to one usable wish.
   prove every at, promise in ring.in_order {
     tenant = households[members[if at + 1 < members.size { at + 1 } else { 0 }]]
     tenant.home.id == promise.to

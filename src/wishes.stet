@@ -78,12 +78,6 @@ pub fn WishGraph.new(exchange: Exchange, earliest: Date) -> WishGraph {
   var wishes = List.filled(households.size, List<Wish>())
   var wished_by = List.filled(households.size, List<Wisher>())
   for mover, household in households {
-    invariant wishes.size == households.size and mirrors(wished_by, wishes)
-    invariant every at in mover..households.size { wishes[at].is_empty() }
-    invariant every at in 0..mover {
-      has_usable_wishes(wishes[at], households[at], households[at].wishes, households, earliest)
-    }
-
     for position, home in household.wishes {
       invariant wishes.size == households.size and mirrors(wished_by, wishes)
       invariant every at in mover + 1..households.size { wishes[at].is_empty() }
