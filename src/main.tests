@@ -3,9 +3,42 @@ import json
 import server/scenarios { CommandResult, run_command, start_command, write_file }
 
 const riverside: [u8] = embed "../examples/riverside.json"
+const cases = embed "../test/cases/"
 
 fn with_tool(scene: fn()) {
   scenarios.run(main, autostart: false, files: [("in", riverside)], scene)
+}
+
+fn case_file(name: Str) -> [u8] {
+  (cases.first_where(each => each.0 == name) else panic("it's in test/cases")).1
+}
+
+// Runs the tool on NAME.json, in test/cases.
+fn run_case(name: Str, options: Str = "", earliest: Str = "2027-03-01") -> CommandResult {
+  run_command("--earliest {earliest} {options}", input: case_file("{name}.json"))
+}
+
+// The same, carrying NAME.plan.json.
+fn run_carrying(name: Str, options: Str = "", earliest: Str = "2027-03-01") -> CommandResult {
+  write_file("plan", case_file("{name}.plan.json"))
+  run_case(name, "{options} --carry plan", earliest)
+}
+
+// A run that prints exactly NAME.txt.
+fn printing(name: Str) -> CommandResult {
+  CommandResult { stdout: case_file("{name}.txt").utf8_lossy() }
+}
+
+fn refused(message: Str) -> CommandResult {
+  CommandResult { exit_code: 1, stderr: "swap-circles: {message}\n" }
+}
+
+fn expect_case(name: Str, options: Str = "", earliest: Str = "2027-03-01") {
+  expect run_case(name, options, earliest) == printing(name)
+}
+
+fn expect_carrying(name: Str, options: Str = "", earliest: Str = "2027-03-01") {
+  expect run_carrying(name, options, earliest) == printing(name)
 }
 
 // Chen and Dunn can't swap, since Chen's landlord bans pets and Dunn hasn't said that they have
@@ -119,7 +152,7 @@ test "by default, the first moving day is tomorrow in the local time zone" with 
 test "each kind of mistake has its exit code" with scenarios {
   with_tool(() => {
     expect run_command("", input: riverside.replace("Evans", "Chen"))
-      == CommandResult { exit_code: 1, stderr: "swap-circles: household Chen is listed twice\n" }
+      == refused("household Chen is listed twice")
     expect run_command("", input: "").exit_code == 1
     expect run_command("x")
       == CommandResult { exit_code: 2, stderr: "swap-circles: \"x\": no such file or folder\n" }
@@ -139,24 +172,6 @@ test "a reader that goes away ends the tool with 141" with scenarios {
   })
 }
 
-const cases = embed "../test/cases/"
-
-fn case_file(name: Str) -> [u8] {
-  (cases.first_where(each => each.0 == name) else panic("it's in test/cases")).1
-}
-
-// Runs the tool on NAME.json, in test/cases.
-fn run_case(name: Str, options: Str = "") -> CommandResult {
-  run_command("--earliest 2027-03-01 {options}", input: case_file("{name}.json"))
-}
-
-// A run that prints exactly NAME.txt.
-fn printing(name: Str) -> CommandResult {
-  CommandResult { stdout: case_file("{name}.txt").utf8_lossy() }
-}
-
-fn expect_case(name: Str, options: Str = "") { expect run_case(name, options) == printing(name) }
-
 test "a better choice never costs anybody a move" with scenarios {
   with_tool(() => expect_case("moves_before_ranks"))
 }
@@ -168,10 +183,6 @@ test "a fallback is a single circle, even where the rest could form two" with sc
 test "days may be split, repeated and out of order, and the gaps between them still count"
     with scenarios {
   with_tool(() => expect_case("split_days"))
-}
-
-fn refused(message: Str) -> CommandResult {
-  CommandResult { exit_code: 1, stderr: "swap-circles: {message}\n" }
 }
 
 test "a waiting date after the earliest moving day, or before 1950, is refused" with scenarios {
@@ -212,42 +223,30 @@ test "a home that's both gone and listed is refused" with scenarios {
   })
 }
 
-// Runs the tool on NAME.json, carrying NAME.plan.json.
-fn run_carrying(name: Str, options: Str = "--earliest 2027-03-01") -> CommandResult {
-  write_file("plan", case_file("{name}.plan.json"))
-  run_command("{options} --carry plan", input: case_file("{name}.json"))
-}
-
 test "a circle is kept, falls back, is broken up or moves to a new day" with scenarios {
   name = each("carry_kept", "carry_fallback", "carry_broken", "carry_new_day")
-  with_tool(() => {
-    expect run_carrying(name) == CommandResult { stdout: case_file("{name}.txt").utf8_lossy() }
-  })
+  with_tool(() => expect_carrying(name))
 }
 
 test "a member who withdraws, leaves or postpones leaves the others its own fallback"
     with scenarios {
   with_tool(() => {
-    for name in ["dropout_withdraws", "dropout_postpones"] {
-      expect run_carrying(name) == printing(name)
-    }
-
-    expect run_carrying("dropout_leaves", "--earliest 2027-03-01 --json")
-      == printing("dropout_leaves")
+    expect_carrying("dropout_withdraws")
+    expect_carrying("dropout_postpones")
+    expect_carrying("dropout_leaves", "--json")
   })
 }
 
 test "a member's fallback doesn't count if it has none, only declines, or the circle still stands"
     with scenarios {
   name = each("dropout_no_fallback", "dropout_only_declines", "dropout_still_stands")
-  with_tool(() => { expect run_carrying(name) == printing(name) })
+  with_tool(() => expect_carrying(name))
 }
 
 test "a past circle is ignored, unless a member is still in its old home" with scenarios {
   with_tool(() => {
-    expect run_carrying("carry_done", "--earliest 2027-03-10 --json")
-      == CommandResult { stdout: case_file("carry_done.txt").utf8_lossy() }
-    expect run_carrying("carry_maybe_done", "--earliest 2027-03-02") == refused(
+    expect_carrying("carry_done", "--json", earliest: "2027-03-10")
+    expect run_carrying("carry_maybe_done", earliest: "2027-03-02") == refused(
       "the plan moves household Bello on 2027-03-01, before the earliest moving day, "
         + "but it's still listed in Bello home, so there's no telling whether it moved"
     )
@@ -292,15 +291,14 @@ test "of any other option that's repeated, the last counts" with scenarios {
     expect run_command(
       "in --earliest 2027-04-11 --max-circle 2 --earliest 2027-03-01 --max-circle 4"
     ) == CommandResult { stdout: riverside_text }
-    expect run_case("weekend_new_year", "--json --avoid-weekends --json --avoid-weekends")
-      == printing("weekend_new_year")
+    expect_case("weekend_new_year", "--json --avoid-weekends --json --avoid-weekends")
   })
 }
 
 test "a plan that's printed with --carry can be carried in its turn, and nothing changes"
     with scenarios {
   with_tool(() => {
-    write_file("next", run_carrying("carry_fallback", "--earliest 2027-03-01 --json").stdout)
+    write_file("next", run_carrying("carry_fallback", "--json").stdout)
     (before_changes, _) = case_file("carry_fallback.txt").utf8_lossy().cut_text("\nChanges")
     expect run_case("carry_fallback", "--carry next")
       == CommandResult { stdout: before_changes.replace("(fallback)", "(kept)") }
@@ -355,11 +353,10 @@ test "a circle that's put off takes its usual place among Monday's" with scenari
 }
 
 test "an earliest day at a weekend is still the limit for waiting dates" with scenarios {
-  options = "--earliest 2027-03-06 --avoid-weekends"
+  saturday = "2027-03-06"
   with_tool(() => {
-    expect run_command(options, input: case_file("weekend_earliest.json"))
-      == printing("weekend_earliest")
-    expect run_command(options, input: case_file("weekend_late_wait.json")) == refused(
+    expect_case("weekend_earliest", "--avoid-weekends", earliest: saturday)
+    expect run_case("weekend_late_wait", "--avoid-weekends", earliest: saturday) == refused(
       "household Bello has waiting_since 2027-03-07, "
         + "which is after the earliest moving day, 2027-03-06"
     )
@@ -367,19 +364,16 @@ test "an earliest day at a weekend is still the limit for waiting dates" with sc
 }
 
 test "Changes has the Monday that's printed" with scenarios {
-  with_tool(() => {
-    expect run_carrying("weekend_carry", "--earliest 2027-03-01 --avoid-weekends")
-      == printing("weekend_carry")
-  })
+  with_tool(() => expect_carrying("weekend_carry", "--avoid-weekends"))
 }
 
 test "a circle that's agreed for the earliest day, a Saturday, is neither done nor put off"
     with scenarios {
-  input = case_file("weekend_earliest.json")
+  saturday = "2027-03-06"
   with_tool(() => {
-    write_file("plan", run_command("--earliest 2027-03-06 --json", input).stdout)
-    avoiding = run_command("--earliest 2027-03-06 --carry plan --avoid-weekends", input)
-    expect avoiding == run_command("--earliest 2027-03-06 --carry plan", input)
+    write_file("plan", run_case("weekend_earliest", "--json", earliest: saturday).stdout)
+    avoiding = run_case("weekend_earliest", "--carry plan --avoid-weekends", earliest: saturday)
+    expect avoiding == run_case("weekend_earliest", "--carry plan", earliest: saturday)
     expect avoiding.stdout.contains("Circle 1, moving on 2027-03-06 (kept)")
   })
 }
