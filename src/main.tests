@@ -172,6 +172,23 @@ test "a reader that goes away ends the tool with 141" with scenarios {
   })
 }
 
+test "a landlord's limits include their ends, and a fact that isn't stated meets none"
+    with scenarios {
+  with_tool(() => expect_case("conditions_at_limits"))
+}
+
+test "a misspelled condition is refused, and named" with scenarios {
+  with_tool(() => {
+    refusal = run_case("misspelled_condition")
+    expect refusal.exit_code == 1 and refusal.stdout == ""
+    expect refusal.stderr.contains("no_pet isn't allowed")
+  })
+}
+
+test "the JSON names each reason for waiting, the longest wait first" with scenarios {
+  with_tool(() => expect_case("every_reason", "--json"))
+}
+
 test "a better choice never costs anybody a move" with scenarios {
   with_tool(() => expect_case("moves_before_ranks"))
 }
@@ -243,6 +260,15 @@ test "a member's fallback doesn't count if it has none, only declines, or the ci
   with_tool(() => expect_carrying(name))
 }
 
+test "where two drop out, the best of their fallbacks is carried, and has fallbacks of its own"
+    with scenarios {
+  with_tool(() => expect_carrying("dropout_two"))
+}
+
+test "--max-circle limits new circles, but not a carried one or its fallbacks" with scenarios {
+  with_tool(() => expect_carrying("carry_over_limit", "--max-circle 2"))
+}
+
 test "a past circle is ignored, unless a member is still in its old home" with scenarios {
   with_tool(() => {
     expect_carrying("carry_done", "--json", earliest: "2027-03-10")
@@ -251,6 +277,11 @@ test "a past circle is ignored, unless a member is still in its old home" with s
         + "but it's still listed in Bello home, so there's no telling whether it moved"
     )
   })
+}
+
+test "a circle that's to come before the earliest day is left alone once its members are removed"
+    with scenarios {
+  with_tool(() => expect_carrying("carry_before_earliest", earliest: "2027-03-15"))
 }
 
 test "a faulty plan exits with 1 and an unreadable one with 2, after the households' mistakes"
@@ -291,6 +322,7 @@ test "of any other option that's repeated, the last counts" with scenarios {
     expect run_command(
       "in --earliest 2027-04-11 --max-circle 2 --earliest 2027-03-01 --max-circle 4"
     ) == CommandResult { stdout: riverside_text }
+    expect_case("last_limit_counts", "--max-circle 2 --max-circle 3")
     expect_case("weekend_new_year", "--json --avoid-weekends --json --avoid-weekends")
   })
 }
@@ -361,6 +393,10 @@ test "an earliest day at a weekend is still the limit for waiting dates" with sc
         + "which is after the earliest moving day, 2027-03-06"
     )
   })
+}
+
+test "a circle stays on Saturday if that was agreed, or if Monday doesn't suit" with scenarios {
+  with_tool(() => expect_carrying("weekend_three_fates", "--avoid-weekends"))
 }
 
 test "Changes has the Monday that's printed" with scenarios {

@@ -1,0 +1,6 @@
+{"households": [
+  {"id": "Abbott", "people": 2, "waiting_since": "2025-01-01", "home": {"id": "Abbott home", "max_people": 4}, "wishes": ["Dunn home", "Bello home"], "can_move": [{"first": "2027-03-01", "last": "2027-03-31"}]},
+  {"id": "Bello", "people": 2, "waiting_since": "2025-01-01", "home": {"id": "Bello home", "max_people": 4}, "wishes": ["Chen home"], "can_move": [{"first": "2027-03-01", "last": "2027-03-31"}]},
+  {"id": "Chen", "people": 2, "waiting_since": "2025-01-01", "home": {"id": "Chen home", "max_people": 4}, "wishes": ["Abbott home"], "can_move": [{"first": "2027-03-01", "last": "2027-03-31"}]},
+  {"id": "Dunn", "people": 2, "waiting_since": "1990-01-01", "home": {"id": "Dunn home", "max_people": 4}, "wishes": ["Abbott home"], "can_move": [{"first": "2027-03-01", "last": "2027-03-31"}]}
+]}

@@ -1,0 +1,8 @@
+{"households": [
+  {"id": "Abbott", "people": 2, "waiting_since": "2025-01-01", "home": {"id": "Abbott home", "max_people": 4}, "wishes": ["Bello home"], "can_move": [{"first": "2027-03-06", "last": "2027-03-31"}]},
+  {"id": "Bello", "people": 2, "waiting_since": "2025-01-01", "home": {"id": "Bello home", "max_people": 4}, "wishes": ["Abbott home"], "can_move": [{"first": "2027-03-06", "last": "2027-03-31"}]},
+  {"id": "Chen", "people": 2, "waiting_since": "2025-01-01", "home": {"id": "Chen home", "max_people": 4}, "wishes": ["Dunn home"], "can_move": [{"first": "2027-03-06", "last": "2027-03-31"}]},
+  {"id": "Dunn", "people": 2, "waiting_since": "2025-01-01", "home": {"id": "Dunn home", "max_people": 4}, "wishes": ["Chen home"], "can_move": [{"first": "2027-03-06", "last": "2027-03-31"}]},
+  {"id": "Evans", "people": 2, "waiting_since": "2025-01-01", "home": {"id": "Evans home", "max_people": 4}, "wishes": ["Farah home"], "can_move": [{"first": "2027-03-06", "last": "2027-03-07"}, {"first": "2027-03-09", "last": "2027-03-31"}]},
+  {"id": "Farah", "people": 2, "waiting_since": "2025-01-01", "home": {"id": "Farah home", "max_people": 4}, "wishes": ["Evans home"], "can_move": [{"first": "2027-03-06", "last": "2027-03-31"}]}
+]}
