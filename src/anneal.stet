@@ -1,4 +1,4 @@
-// A good choice in a group that's too large to solve exactly, by simulated annealing. It keeps
+// A good selection in a group that's too large to solve exactly, by simulated annealing. It keeps
 // swapping in circles for households that are left out. At first it often accepts a swap that loses
 // a household, to get out of a dead end, and as it cools it accepts less and less.
 import random

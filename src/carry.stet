@@ -266,7 +266,7 @@ fn standing(
     graph_decides(ring, members, date, exchange, earliest, graph)
   }
 
-  circle = try circle_of(members, agreed_date, graph)
+  circle = try dated_circle(members, agreed_date, graph)
   spec moves = moves_of(circle.members)
   prove every at, promise in ring.in_order { is_promised(moves[at], promise, households) }
   prove every promise in ring.promises { ring.in_order.has(promise) }
@@ -275,7 +275,7 @@ fn standing(
 
 // Returns the circle of these members, if they can form it, on `agreed_date` or else their first
 // day.
-fn circle_of(members: [Size], agreed_date: Date, graph: WishGraph) -> Circle? {
+fn dated_circle(members: [Size], agreed_date: Date, graph: WishGraph) -> Circle? {
   claim if result is some(circle) {
     circle.members == members and can_go_round(members, circle.date, graph)
   }

@@ -1,4 +1,4 @@
-// The best possible choice in a small group, by dynamic programming over the sets of free
+// The best possible selection in a small group, by dynamic programming over the sets of free
 // households.
 import ./groups { Group }
 import ./score { Score }

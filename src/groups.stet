@@ -1,5 +1,4 @@
-// Splits the circles into groups that share no household, so that each group is a choice of its
-// own.
+// Splits the circles into groups that share no household, so that each group can be solved alone.
 import graph
 import ./circles { Circle }
 import ./score { Score }

@@ -3,12 +3,13 @@
 import ./circles { Circle, CircleSize }
 import ./wishes { WishGraph }
 
-// A step in a chain of households that make way for each other.
-data Change {
+// A circle takes in one new member. It's a step in a chain of households that make way for each
+// other.
+data Admission {
   index: Size,     // Which of the circles changes.
-  circle: Circle,  // What it becomes, with one new member.
+  circle: Circle,  // What it becomes.
   leaver: Size?,   // The member whose place is taken, unless the circle grows.
-  follows: Size?,  // The change that the new member had to leave by, unless it's the newcomer.
+  follows: Size?,  // The admission that the new member had to leave by, unless it's the newcomer.
 }
 
 type Placer {
@@ -16,7 +17,7 @@ type Placer {
   max_size: CircleSize,
   waits: [Int],
   circles: List<Circle>,
-  circle_of: List<Size?>,
+  circle_indexes: List<Size?>,  // For each household, where its circle is in `circles`.
   // Whether taking the household's place led nowhere. Later newcomers have waited no longer, so
   // they needn't try it again.
   is_stuck: List<Bool>,
@@ -36,15 +37,15 @@ pub fn with_newcomers(
     max_size,
     waits,
     circles,
-    circle_of: List<Size?>.filled(waits.size, none),
+    circle_indexes: List<Size?>.filled(waits.size, none),
     is_stuck: List.filled(waits.size, false),
   }
 
   for index, circle in circles {
-    for member in circle.members { placer.circle_of[member] = index }
+    for member in circle.members { placer.circle_indexes[member] = index }
   }
 
-  left_out = graph.everybody().filter(household => placer.circle_of[household] is none)
+  left_out = graph.everybody().filter(household => placer.circle_indexes[household] is none)
   var queue = Heap.of(left_out, (one, other) => waits[one] > waits[other])
   while queue.pop((one, other) => waits[one] > waits[other]) is some(newcomer) {
     leaver = placer.place(newcomer) else continue
@@ -54,72 +55,79 @@ pub fn with_newcomers(
   if placer.circles == circles { none } else { placer.circles }
 }
 
-// Searches breadth first for a chain of changes that brings the newcomer in, and makes them. It
+// Searches breadth first for a chain of admissions that brings the newcomer in, and makes them. It
 // returns the shorter waiter who is left out instead, if there is one.
 fn Placer.place(edit self, newcomer: Size) -> Size? {
-  var changes = List<Change>(), seeker = newcomer, follows: Size? = none
+  var admissions = List<Admission>(), seeker = newcomer, follows: Size? = none
 
   // Only one household may take a place in each circle, so that no chain changes a circle twice.
   var entered = Set<Size>()
   loop {
-    options = @changes_for(seeker, follows, entered)
-    if options.min_by(change => @loss(change)) is some(best) and @loss(best) < @waits[newcomer] {
-      @apply(best, changes)
+    options = @admissions_for(seeker, follows, entered)
+    if options.min_by(option => @loss(option)) is some(best) and @loss(best) < @waits[newcomer] {
+      @apply(best, admissions)
       return best.leaver
     }
 
     for option in options { _ = entered.add(option.index) }
 
-    changes.append(options)
+    admissions.append(options)
     next = (follows else -1) + 1
-    if next == changes.size { break }
-    seeker = changes[next].displaced()
+    if next == admissions.size { break }
+    seeker = admissions[next].displaced()
     follows = next
   }
 
-  for change in changes { @is_stuck[change.displaced()] = true }
+  for admission in admissions { @is_stuck[admission.displaced()] = true }
 
   none
 }
 
-fn Change.displaced(self) -> Size { @leaver else panic("a circle that grows ends the search") }
+fn Admission.displaced(self) -> Size { @leaver else panic("a circle that grows ends the search") }
 
 // Returns the wait of whoever is left out if a chain ends here. It's best that nobody is.
-fn Placer.loss(self, change: Change) -> Int { @waits[change.leaver else return Int.min_value()] }
+fn Placer.loss(self, admission: Admission) -> Int {
+  @waits[admission.leaver else return Int.min_value()]
+}
 
-// Makes `last`, and the changes that lead to it.
-fn Placer.apply(edit self, last: Change, changes: [Change]) {
-  if last.leaver is some(leaver) { @circle_of[leaver] = none }
-  var change = last
+// Makes `last`, and the admissions that lead to it.
+fn Placer.apply(edit self, last: Admission, admissions: [Admission]) {
+  if last.leaver is some(leaver) { @circle_indexes[leaver] = none }
+  var admission = last
   loop {
-    for member in change.circle.members { @circle_of[member] = change.index }
+    for member in admission.circle.members { @circle_indexes[member] = admission.index }
 
-    @circles[change.index] = change.circle
-    change = changes[change.follows else return]
+    @circles[admission.index] = admission.circle
+    admission = admissions[admission.follows else return]
   }
 }
 
 // Returns the ways for `seeker` to get one of its wishes, in circles that haven't been entered.
-fn Placer.changes_for(self, seeker: Size, follows: Size?, entered: Set<Size>) -> List<Change> {
-  var changes = List<Change>()
-  for index in Set.of(@graph.wishes[seeker].filter_map(wish => @circle_of[wish.tenant])) {
+fn Placer.admissions_for(
+  self,
+  seeker: Size,
+  follows: Size?,
+  entered: Set<Size>,
+) -> List<Admission> {
+  var admissions = List<Admission>()
+  for index in Set.of(@graph.wishes[seeker].filter_map(wish => @circle_indexes[wish.tenant])) {
     members = @circles[index].members[..]
     if entered.has(index) or members.all(member => @graph.rank_of(member, seeker) is none) {
       continue
     }
 
     if members.size < @max_size and @circle_with(members, seeker) is some(circle) {
-      changes.push(Change { index, circle, leaver: none, follows })
+      admissions.push(Admission { index, circle, leaver: none, follows })
     }
 
     for leaver in members {
       if @is_stuck[leaver] { continue }
       circle = @circle_with(members.filter(member => member != leaver), seeker) else continue
-      changes.push(Change { index, circle, leaver, follows })
+      admissions.push(Admission { index, circle, leaver, follows })
     }
   }
 
-  changes
+  admissions
 }
 
 // Returns a circle of `others` and `last`, if they can form one in any order. It needn't be the

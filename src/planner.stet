@@ -2,7 +2,7 @@
 import time { Date }
 import ./agreed { Agreement }
 import ./carry { carries_all, carries_only }
-import ./choice { Effort }
+import ./chooser { Effort }
 import ./circles { CircleSize, Finder, largest_circle }
 import ./exchange { Exchange, has_possible_waits }
 import ./plan { Fallback, Plan, Swap, in_listed_order, moves_in, moves_of }
@@ -51,7 +51,7 @@ pub fn propose(
   waits = score.waits_until(earliest, exchange)
   carried = carry.all_carried(agreements, exchange, earliest, graph, waits)
   chosen =
-    choice.choose_around(carried.flat_map(swap => swap.members()), graph, max_size, effort, waits)
+    chooser.choose_around(carried.flat_map(swap => swap.members()), graph, max_size, effort, waits)
   new = chosen.circles.map(circle => Swap.of(circle, :new))
   in_order = in_listed_order(carried + new)
 

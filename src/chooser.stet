@@ -33,7 +33,7 @@ const exact_failures_when_carrying = 3
 const divisor_after_failures = 16
 
 // `is_best` means that no set of circles of the allowed size has a higher score.
-pub data Choice { circles: List<Circle> = [], is_best: Bool = true }
+pub data Chosen { circles: List<Circle> = [], is_best: Bool = true }
 
 // Chooses among the households that aren't `carried`, as if they were the whole exchange.
 // `waits` has the days that each household has waited.
@@ -43,119 +43,119 @@ pub fn choose_around(
   max_size: CircleSize,
   effort: Effort,
   waits: [Int],
-) -> Choice {
+) -> Chosen {
   if carried.is_empty() { return choose(graph, max_size, effort, waits) }  // This saves a copy.
 
   taken = Set.of(carried)
   others = graph.everybody().filter(household => not taken.has(household))
   limited = Effort { ..effort, exact_failures: exact_failures_when_carrying }
-  var choice = choose(graph.among(others), max_size, limited, others.map(other => waits[other]))
-  for edit circle in choice.circles {
+  var chosen = choose(graph.among(others), max_size, limited, others.map(other => waits[other]))
+  for edit circle in chosen.circles {
     circle.members = circle.members.map(number => others[number])
   }
 
-  choice
+  chosen
 }
 
 // Longer circles are so many that the search can do worse with them than without. So unless the
 // answer is exact, each smaller limit is tried too, and a higher limit never gives a worse plan.
-fn choose(graph: WishGraph, max_size: CircleSize, effort: Effort, waits: [Int]) -> Choice {
-  var choice = extended(Choice {}, graph, max_size, effort, waits)
-  if choice.is_best { return choice }
+fn choose(graph: WishGraph, max_size: CircleSize, effort: Effort, waits: [Int]) -> Chosen {
+  var chosen = extended(Chosen {}, graph, max_size, effort, waits)
+  if chosen.is_best { return chosen }
 
   if max_size > 2 {
     shorter = choose(graph, max_size - 1, effort, waits)
-    if shorter.score(waits) > choice.score(waits) {
+    if shorter.score(waits) > chosen.score(waits) {
       // A circle that's too long for `shorter` may still fit among those whom it leaves out.
-      choice = extended(Choice { ..shorter, is_best: false }, graph, max_size, effort, waits)
+      chosen = extended(Chosen { ..shorter, is_best: false }, graph, max_size, effort, waits)
     }
   }
 
-  choice = with_shortlists(choice, graph, max_size, effort.for_shortlist(), waits)
+  chosen = with_shortlists(chosen, graph, max_size, effort.for_shortlist(), waits)
 
   // Regrouped circles may have places for those who wait, and then may be regrouped again.
   loop {
-    circles = pairs.with_better_choices(choice.circles, graph, max_size)
-    choice = extended(Choice { circles, is_best: false }, graph, max_size, effort, waits)
-    if choice.circles == circles { break }
+    circles = pairs.with_better_choices(chosen.circles, graph, max_size)
+    chosen = extended(Chosen { circles, is_best: false }, graph, max_size, effort, waits)
+    if chosen.circles == circles { break }
   }
 
   // Only one plan moves every household to its first choice, and no other can match it.
-  score = choice.score(waits)
-  Choice { ..choice, is_best: score.households == waits.size and -score.preference == waits.size }
+  score = chosen.score(waits)
+  Chosen { ..chosen, is_best: score.households == waits.size and -score.preference == waits.size }
 }
 
 // The search for moves hardly looks at ranks, and regrouping changes only two circles at a time. So
 // this searches again with just the keenest wishes, on ever longer shortlists, and keeps whatever
 // scores higher. If everybody can have their first choice, the first shortlist has just those.
 fn with_shortlists(
-  take choice: Choice,
+  take chosen: Chosen,
   graph: WishGraph,
   max_size: CircleSize,
   effort: Effort,
   waits: [Int],
-) -> Choice {
+) -> Chosen {
   var length: Size = 1
   loop {
     // Beyond first choices it keeps to those who move, since others would seldom win on waiting.
-    households = if length == 1 { graph.everybody() } else { choice.movers() }
+    households = if length == 1 { graph.everybody() } else { chosen.movers() }
     shortlist = graph.shortlisted(households, length)
 
     // A shortlist with most of the wishes would only repeat the first search.
-    if length > 1 and 2 * shortlist.wish_count() > graph.wish_count() { return choice }
+    if length > 1 and 2 * shortlist.wish_count() > graph.wish_count() { return chosen }
 
-    var rival = extended(Choice {}, shortlist, max_size, effort, waits)
+    var rival = extended(Chosen {}, shortlist, max_size, effort, waits)
 
     // Where it moves most of them, the rest may fit in with later choices.
-    if 4 * rival.movers().size >= 3 * choice.movers().size {
-      rival = extended(Choice { ..rival, is_best: false }, graph, max_size, effort, waits)
+    if 4 * rival.movers().size >= 3 * chosen.movers().size {
+      rival = extended(Chosen { ..rival, is_best: false }, graph, max_size, effort, waits)
     }
 
-    choice.circles = groups.best_of_both(choice.circles, rival.circles, waits)
+    chosen.circles = groups.best_of_both(chosen.circles, rival.circles, waits)
 
     // A shortlist that reaches the average rank granted is unlikely to lower it.
     length += length.ceil_div(2)
-    score = choice.score(waits)
+    score = chosen.score(waits)
     wishes = length * score.households
-    if wishes >= -score.preference or wishes > effort.shortlisted_wishes { return choice }
+    if wishes >= -score.preference or wishes > effort.shortlisted_wishes { return chosen }
   }
 }
 
 // Adds circles of the households that aren't moving yet, until those left over can't form one,
 // and have no place in the circles that are chosen.
 fn extended(
-  take choice: Choice,
+  take chosen: Chosen,
   graph: WishGraph,
   max_size: CircleSize,
   effort: Effort,
   waits: [Int],
-) -> Choice {
+) -> Chosen {
   var finder = Finder(graph, max_size)
   loop {
-    moving = Set.of(choice.movers())
+    moving = Set.of(chosen.movers())
     free = graph.everybody().filter(household => not moving.has(household))
-    if free.is_empty() { return choice }
+    if free.is_empty() { return chosen }
 
     listing = hubs.list_circles(edit finder, free, effort.limits_for(free.size))
-    choice.add_from(listing.circles, free.size, effort, waits)
+    chosen.add_from(listing.circles, free.size, effort, waits)
 
     // A sample may miss circles among those who are left over, so they get another round.
     if not listing.is_complete {
-      choice.is_best = false
+      chosen.is_best = false
       continue
     }
 
-    if choice.is_best { return choice }
+    if chosen.is_best { return chosen }
 
     // There's another round after this too, since those who lose their places may form a circle.
-    choice.circles =
-      places.with_newcomers(choice.circles, graph, max_size, waits) else return choice
+    chosen.circles =
+      places.with_newcomers(chosen.circles, graph, max_size, waits) else return chosen
   }
 }
 
-fn Choice.movers(self) -> List<Size> { @circles.flat_map(circle => circle.members) }
+fn Chosen.movers(self) -> List<Size> { @circles.flat_map(circle => circle.members) }
 
-fn Choice.score(self, waits: [Int]) -> Score {
+fn Chosen.score(self, waits: [Int]) -> Score {
   var total = Score {}
   for circle in @circles { total = total.plus(Score.of(circle, waits)) }
 
@@ -180,7 +180,7 @@ fn Effort.limits_for(self, households: Size) -> Limits {
 }
 
 // `found` are the circles among `households` households.
-fn Choice.add_from(edit self, found: [Circle], households: Size, effort: Effort, waits: [Int]) {
+fn Chosen.add_from(edit self, found: [Circle], households: Size, effort: Effort, waits: [Int]) {
   shares = max(households, full_effort_households)
   var failures = 0
   for group in groups.split(found, waits) {
