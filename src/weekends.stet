@@ -1,5 +1,7 @@
 // Puts weekend moves off until Monday. It starts from a finished plan, so the search can't be
-// swayed by it.
+// swayed by it. The terms in its claims are defined in specs/weekends.stet.
+part specs/weekends, proofs/weekends
+
 import time { Date }
 import ./agreed { Agreement, Ring }
 import ./carry { carries, carries_all, carries_only }
@@ -9,74 +11,6 @@ import ./planner { Outcome }
 
 const saturday = 6
 const sunday = 7
-
-// `date` is a Saturday or a Sunday, and `monday` is the Monday after it.
-spec fn is_monday_after(monday: Date, date: Date) -> Bool {
-  monday.weekday() == 1 and 1 <= time.days_between(date, monday) <= 2
-}
-
-spec fn all_can_move(swap: Swap, date: Date, households: [Household]) -> Bool {
-  every move in swap.moves {
-    move.mover < households.size
-      and any window in households[move.mover].can_move { window.first <= date <= window.last }
-  }
-}
-
-spec fn was_promised(household: Id, date: Date, agreements: [Agreement]) -> Bool {
-  any agreement in agreements { promises_day(agreement, household, date) }
-}
-
-spec fn promises_day(agreement: Agreement, household: Id, date: Date) -> Bool {
-  agreement.date == date
-    and (is_member(household, agreement.ring)
-      or any fallback in agreement.fallbacks { is_member(household, fallback.ring) })
-}
-
-spec fn is_member(household: Id, ring: Ring) -> Bool {
-  any promise in ring.promises { promise.household == household }
-}
-
-spec fn has_agreed_day(swap: Swap, households: [Household], agreements: [Agreement]) -> Bool {
-  swap.status != :new and any move in swap.moves {
-    move.mover < households.size and was_promised(households[move.mover].id, swap.date, agreements)
-  }
-}
-
-spec fn can_be_put_off(swap: Swap, households: [Household], agreements: [Agreement]) -> Bool {
-  not has_agreed_day(swap, households, agreements) and any monday: Date {
-    is_monday_after(monday, swap.date) and all_can_move(swap, monday, households)
-  }
-}
-
-// `after` is the same circle, on the Monday if it can be put off, and otherwise on its own day.
-spec fn becomes(
-  before: Swap,
-  after: Swap,
-  households: [Household],
-  agreements: [Agreement],
-) -> Bool {
-  after == Swap { ..before, date: after.date }
-    and if can_be_put_off(before, households, agreements) {
-      is_monday_after(after.date, before.date)
-    } else {
-      after.date == before.date
-    }
-}
-
-// No circle is lost, and none is added.
-spec fn all_become(
-  before: [Swap],
-  after: [Swap],
-  households: [Household],
-  agreements: [Agreement],
-) -> Bool {
-  (every was in before {
-    any now in after { becomes(was, now, households, agreements) }
-  })
-    and every now in after {
-      any was in before { becomes(was, now, households, agreements) }
-    }
-}
 
 // A circle stays at the weekend if a member can't move on the Monday, or if it's carried and has
 // its agreed day. `agreements` are those that the outcome was planned around.
@@ -175,55 +109,4 @@ fn monday_after_weekend(date: Date) -> Date? {
 
   if date.weekday() < saturday { return none }
   date.plus_days(sunday + 1 - date.weekday()) else panic("the calendar ends on a Friday")
-}
-
-proof fn all_still_carried(
-  before: [Swap],
-  after: [Swap],
-  agreements: [Agreement],
-  households: [Household],
-  earliest: Date,
-) {
-  require all_become(before, after, households, agreements)
-  claim if carries_all(before, agreements, households, earliest) {
-    carries_all(after, agreements, households, earliest)
-  }
-
-  claim if carries_only(before, agreements, households, earliest) {
-    carries_only(after, agreements, households, earliest)
-  }
-
-  prove every was in before {
-    every now in after {
-      every agreement in agreements {
-        if becomes(was, now, households, agreements)
-            and carries(was, agreement, households, earliest) {
-          carries(now, agreement, households, earliest)
-        }
-      }
-    }
-  } by {
-    still_carries(was, now, agreement, agreements, households, earliest)
-  }
-}
-
-// A circle that has to keep its agreed day already has it, and so isn't put off.
-proof fn still_carries(
-  was: Swap,
-  now: Swap,
-  agreement: Agreement,
-  agreements: [Agreement],
-  households: [Household],
-  earliest: Date,
-) {
-  require agreements.has(agreement)
-  claim if becomes(was, now, households, agreements)
-      and carries(was, agreement, households, earliest) {
-    carries(now, agreement, households, earliest)
-  }
-
-  prove every each in agreement.fallbacks { each.ring.promises.has(each.ring.in_order[0]) }
-  prove if carries(was, agreement, households, earliest) and was.date == agreement.date {
-    has_agreed_day(was, households, agreements)
-  }
 }
