@@ -11,8 +11,12 @@ import ./plan { Move, Swap, moves_of }
 import ./score { Score }
 import ./wishes { WishGraph, can_move_on, has_wish }
 
-// Returns what's carried of the agreements. The swaps have no fallbacks yet.
-pub fn all_carried(
+// What the agreements are held against.
+type Today { exchange: read Exchange, earliest: Date, graph: read WishGraph, waits: [Int] }
+  claim @graph.describes(@exchange.households, @earliest)
+
+// Returns a swap for each agreement that can be carried. They have no fallbacks yet.
+pub fn swaps_for(
   agreements: [Agreement],
   exchange: Exchange,
   earliest: Date,
@@ -23,110 +27,70 @@ pub fn all_carried(
   claim carries_all(result, agreements, exchange.households, earliest)
   claim carries_only(result, agreements, exchange.households, earliest)
 
-  var swaps = List<Swap>()
-  for agreement in agreements {
-    if carried(agreement, exchange, earliest, graph, waits) is some(swap) { swaps.push(swap) }
-  }
-
-  swaps
+  today = Today { exchange, earliest, graph, waits }
+  agreements.filter_map(agreement => today.swap_for(agreement))
 }
 
-// Returns the agreed circle if it stands, or else the first of its best fallbacks that do. Those
-// for a member who has dropped out come before all others.
-fn carried(
-  agreement: Agreement,
-  exchange: Exchange,
-  earliest: Date,
-  graph: WishGraph,
-  waits: [Int],
-) -> Swap? {
-  spec households = exchange.households[..]
-  proved require graph.describes(households, earliest)
-  claim (result is not none) == can_be_carried(agreement, households, earliest)
-  claim if result is some(swap) { carries(swap, agreement, households, earliest) }
+// Returns the agreed circle if it stands, or else the best of its fallbacks that do. Those for a
+// member who has dropped out come before all others.
+fn Today.swap_for(self, agreement: Agreement) -> Swap? {
+  spec households = @exchange.households[..]
+  claim (result is not none) == can_be_carried(agreement, households, @earliest)
+  claim if result is some(swap) { carries(swap, agreement, households, @earliest) }
 
-  if standing(agreement.ring, agreement.date, exchange, earliest, graph) is some(circle) {
-    return Swap.of(circle, :kept)
-  }
+  date = agreement.date
+  if @circle_for(agreement.ring, date) is some(circle) { return Swap.of(circle, :kept) }
 
-  var best: Circle? = none, is_best_for_dropout = false
-  for at, fallback in agreement.fallbacks {
-    invariant (best is not none)
-      == any tried in agreement.fallbacks[..at] { stands(tried.ring, households, earliest) }
-    invariant is_best_for_dropout == any tried in agreement.fallbacks[..at] {
-      has_dropped_out(tried.without, agreement.date, households, earliest)
-        and stands(tried.ring, households, earliest)
-    }
+  for_dropouts = agreement.fallbacks.filter(each => not @is_available(each.without, date))
+  if @best_circle_for(for_dropouts, date) is some(circle) { return Swap.of(circle, :fallback) }
 
-    invariant if best is some(circle) {
-      any tried in agreement.fallbacks {
-        keeps(
-          moves_of(circle.members),
-          circle.date,
-          tried.ring,
-          agreement.date,
-          households,
-          earliest,
-        )
-          and has_dropped_out(tried.without, agreement.date, households, earliest)
-            == is_best_for_dropout
-      }
-    }
-
-    circle = standing(fallback.ring, agreement.date, exchange, earliest, graph) else continue
-    is_for_dropout = is_dropout(fallback.without, agreement.date, exchange, earliest, graph)
-    merit = (is_for_dropout, Score.of(circle, waits))
-    if best is some(rival) and (is_best_for_dropout, Score.of(rival, waits)) >= merit { continue }
-    best = circle
-    is_best_for_dropout = is_for_dropout
-  }
-
-  Swap.of(try best, :fallback)
+  Swap.of(try @best_circle_for(agreement.fallbacks, date), :fallback)
 }
 
-fn is_dropout(
-  member: Promise,
-  agreed_date: Date,
-  exchange: Exchange,
-  earliest: Date,
-  graph: WishGraph,
-) -> Bool {
-  proved require graph.describes(exchange.households, earliest)
-  claim result == has_dropped_out(member, agreed_date, exchange.households, earliest)
+// Whether the member is still listed in its old home, and can still move on the agreed day.
+fn Today.is_available(self, member: Promise, agreed_date: Date) -> Bool {
+  claim result == not has_dropped_out(member, agreed_date, @exchange.households, @earliest)
 
-  mover = member.mover(exchange) else return true
-  not graph.days[mover].contains(agreed_date)
+  mover = member.mover(@exchange) else return false
+  @graph.days[mover].contains(agreed_date)
+}
+
+// Returns the circle of the best of these fallbacks that stands. The first listed wins a tie.
+fn Today.best_circle_for(self, fallbacks: [FallbackRing], agreed_date: Date) -> Circle? {
+  spec households = @exchange.households[..]
+  claim (result is not none) == any each in fallbacks { stands(each.ring, households, @earliest) }
+  claim if result is some(circle) {
+    any each in fallbacks {
+      keeps(moves_of(circle.members), circle.date, each.ring, agreed_date, households, @earliest)
+    }
+  }
+
+  circles = fallbacks.filter_map(each => @circle_for(each.ring, agreed_date))
+  circles.max_by(circle => Score.of(circle, @waits))
 }
 
 // Returns the ring's circle if it stands. It moves on `agreed_date` if that suits everybody.
-fn standing(
-  ring: Ring,
-  agreed_date: Date,
-  exchange: Exchange,
-  earliest: Date,
-  graph: WishGraph,
-) -> Circle? {
-  spec households = exchange.households[..]
-  proved require graph.describes(households, earliest)
-  claim (result is not none) == stands(ring, households, earliest)
+fn Today.circle_for(self, ring: Ring, agreed_date: Date) -> Circle? {
+  spec households = @exchange.households[..]
+  claim (result is not none) == stands(ring, households, @earliest)
   claim if result is some(circle) {
-    keeps(moves_of(circle.members), circle.date, ring, agreed_date, households, earliest)
+    keeps(moves_of(circle.members), circle.date, ring, agreed_date, households, @earliest)
   }
 
   var members = List<Size>()
   for at, promise in ring.in_order {
     invariant are_movers(members, ring.in_order[..at], households)
 
-    members.push(try promise.mover(exchange))
+    members.push(try promise.mover(@exchange))
   }
 
   prove every date: Date {
-    stands_on(ring, date, households, earliest) == can_go_round(members, date, graph)
+    stands_on(ring, date, households, @earliest) == can_go_round(members, date, @graph)
   } by {
-    graph_decides(ring, members, date, exchange, earliest, graph)
+    graph_decides(ring, members, date, @exchange, @earliest, @graph)
   }
 
-  circle = try dated_circle(members, agreed_date, graph)
+  circle = try dated_circle(members, agreed_date, @graph)
   spec moves = moves_of(circle.members)
   prove every at, promise in ring.in_order { is_promised(moves[at], promise, households) }
   prove every promise in ring.promises { ring.in_order.has(promise) }

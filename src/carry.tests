@@ -4,11 +4,14 @@ import ./model
 import ./plan { Status }
 import ./samples { agreement, day, window, wishing }
 
+fn swap_on(listed: Exchange, agreed_circle: Agreement) -> Swap? {
+  waits = score.waits_until(day(0), listed)
+  swaps_for([copy agreed_circle], listed, day(0), WishGraph(listed, day(0)), waits).pop()
+}
+
 // Returns the status, the members and the day of what's carried.
 fn carry(households: List<Household>, agreed_circle: Agreement) -> (Status, List<Size>, Date)? {
-  listed = Exchange(households, ["home9"])
-  waits = score.waits_until(day(0), listed)
-  swap = try carried(agreed_circle, listed, day(0), WishGraph(listed, day(0)), waits)
+  swap = try swap_on(Exchange(households, ["home9"]), agreed_circle)
   (swap.status, swap.members(), swap.date)
 }
 
@@ -83,8 +86,7 @@ test "whoever drops out or declines, the model's fallback is carried" {
 
   agreed_circle = agreement(members, rng.below(12), fallbacks)
   listed = samples.next_round(before, seed)
-  waits = score.waits_until(day(0), listed)
-  swap = carried(agreed_circle, listed, day(0), WishGraph(listed, day(0)), waits)
+  swap = swap_on(listed, agreed_circle)
   expect swap.map(each => ("{each.status.name}", each.members(), each.date))
     == model.carried(listed.households, agreed_circle)
 }

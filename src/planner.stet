@@ -49,7 +49,7 @@ pub fn propose(
 
   graph = WishGraph(exchange, earliest)
   waits = score.waits_until(earliest, exchange)
-  carried = carry.all_carried(agreements, exchange, earliest, graph, waits)
+  carried = carry.swaps_for(agreements, exchange, earliest, graph, waits)
   chosen =
     chooser.choose_around(carried.flat_map(swap => swap.members()), graph, max_size, effort, waits)
   new = chosen.circles.map(circle => Swap.of(circle, :new))
