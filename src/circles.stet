@@ -1,5 +1,5 @@
 // The search for circles whose members share a moving day.
-part proofs/circles
+part sampling, proofs/circles
 
 import random
 import time { Date }
@@ -23,12 +23,11 @@ pub data Limits { listed_each: Int, sampled_each: Int } where listed_each >= 1, 
 
 pub data Listing { circles: List<Circle>, is_complete: Bool }
 
-data Goal {
-  max_size: CircleSize,
-  max_found: Int,
-  is_random: Bool = false,
-  max_tries: Int = Int.max_value(),  // How many of a household's wishes a random search may try.
-}
+data Goal { max_size: CircleSize, max_found: Int, order: WishOrder }
+
+// A search tries all of a household's wishes as they're listed, or up to `max_tries` of them from a
+// random one on.
+type WishOrder = listed | random(max_tries: Int)
 
 // What's known about the number of moves that it takes to get from a household to the one where the
 // search started. The counts only serve to skip dead ends, so they can ignore dates.
@@ -125,7 +124,7 @@ pub fn Finder.list_among(edit self, households: [Size], limits: Limits) -> Listi
     }
 
     @measure_distances_to(household)
-    found = @search(household, Goal { max_size: @max_size, max_found: limits.listed_each })
+    found = @search(household, limits.listed_each)
     prove every route: Route {
       if @seeks(route) and is_all_open(route, @is_open) and route.members.has(household) {
         found.size == limits.listed_each or has_exactly(found, route.starting_at(household))
@@ -142,46 +141,10 @@ pub fn Finder.list_among(edit self, households: [Size], limits: Limits) -> Listi
     }
   }
 
-  circles.append(@sample(crowded, limits.sampled_each))
+  circles.append(@sample_by_household(crowded, limits.sampled_each))
   for household in crowded { @is_open[household] = false }
 
   Listing { circles, is_complete: crowded.is_empty() }
-}
-
-// Returns circles of these households that begin with `start`. For each of its wishes, it draws up
-// to `count` that grant that wish. A draw looks at no more than `tries` of any other's wishes.
-pub fn Finder.sample_by_wish(
-  edit self,
-  start: Size,
-  households: [Size],
-  count: Int,
-  tries: Int,
-) -> List<Circle> {
-  proved require @is_idle()
-  claim @is_idle()
-
-  for household in households { @is_open[household] = true }
-
-  @measure_distances_to(start)
-  graph = @graph
-  var circles = List<Circle>(), seen = Set<List<Size>>()
-  @path.push(start)
-  for at, wish in graph.wishes[start] {
-    days = graph.days[start].shared_with(graph.days[wish.tenant])
-    for draw in 0..count {
-      max_size = @max_size - (at + draw) % (@max_size - 1)
-      if not @can_return(wish.tenant, max_size - 1) { continue }
-      goal = Goal { max_size, max_found: 1, is_random: true, max_tries: tries }
-      @extend_path(wish.tenant, days, wish.rank, goal)
-      circle = @found.pop() else continue
-      if seen.add(circle.members) { circles.push(circle) }
-    }
-  }
-
-  _ = @path.pop()
-  for household in households { @is_open[household] = false }
-
-  circles
 }
 
 // Returns those of these households that can form a circle with any others on the exchange.
@@ -200,7 +163,7 @@ pub fn Finder.those_in_any_circle(edit self, households: [Size]) -> List<Size> {
   var in_circles = List<Size>()
   for household in households {
     @measure_distances_to(household)
-    found = @search(household, Goal { max_size: @max_size, max_found: 1 })
+    found = @search(household, max_found: 1)
     prove every route: Route {
       if @seeks(route) and route.members.has(household) { not found.is_empty() }
     } by {
@@ -214,45 +177,18 @@ pub fn Finder.those_in_any_circle(edit self, households: [Size]) -> List<Size> {
   in_circles
 }
 
-// Draws up to `count` circles through each household. They're of mixed sizes, since large circles
-// alone seldom fit together without leaving somebody out.
-fn Finder.sample(edit self, households: [Size], count: Int) -> List<Circle> {
-  proved require @is_idle()
-  claim @is_idle()
-
-  var circles = List<Circle>(), seen = Set<List<Size>>()
-  for household in households {
-    @measure_distances_to(household)
-    for draw in 0..count {
-      max_size = @max_size - draw % (@max_size - 1)
-      var circle =
-        @search(household, Goal { max_size, max_found: 1, is_random: true }).pop() else continue
-      circle.members = from_lowest(circle.members)
-      if seen.add(circle.members) { circles.push(circle) }
-    }
-  }
-
-  circles
-}
-
-// Returns the same circle, beginning with the member who comes first in the input.
-fn from_lowest(members: [Size]) -> List<Size> {
-  lowest = members.find_min_by(member => member) else panic("a circle has members")
-  List.filled_by(members.size, at => members[(lowest + at) % members.size])
-}
-
-// Returns circles of open households through `start`, whose distances have to be measured first.
-fn Finder.search(edit self, start: Size, goal: Goal) -> List<Circle> {
-  proved require @is_idle() and goal.max_found >= 1
+// Returns up to `max_found` circles of open households through `start`, whose distances have to be
+// measured first.
+fn Finder.search(edit self, start: Size, max_found: Int) -> List<Circle> {
+  proved require @is_idle() and max_found >= 1
   claim @is_idle()
   claim every route: Route {
-    if (old self).allows(route) and route.members[0] == start {
-      if not goal.is_random and route.members.size <= goal.max_size {
-        has_or_is_full(result, route, goal)
-      }
+    if (old self).allows(route) and route.members[0] == start and route.members.size <= @max_size {
+      result.size == max_found or has_exactly(result, route)
     }
   }
 
+  goal = Goal { max_size: @max_size, max_found, order: :listed }
   @extend_path(start, @graph.days[start], 0, goal)
   replace(edit @found, [])
 }
@@ -299,8 +235,13 @@ fn Finder.try_wishes(edit self, mover: Size, days: Days, rank_total: Int, goal: 
 
   graph = @graph
   wishes = graph.wishes[mover]
-  skipped = if goal.is_random and not wishes.is_empty() { @rng.below(wishes.size) } else { 0 }
-  for turn in 0..wishes.size {
+  (skipped, tries) = match goal.order {
+    :random(max_tries) if not wishes.is_empty() =>
+      (@rng.below(wishes.size), min(max_tries, wishes.size))
+    else => (0, wishes.size)
+  }
+
+  for turn in 0..tries {
     invariant every route: Route {
       if (old self).allows(route) { @allows(route) }
     }
@@ -313,7 +254,7 @@ fn Finder.try_wishes(edit self, mover: Size, days: Days, rank_total: Int, goal: 
       }
     }
 
-    if @found.size == goal.max_found or (goal.is_random and turn == goal.max_tries) { return }
+    if @found.size == goal.max_found { return }
     Wish { tenant, rank } = wishes[(skipped + turn) % wishes.size]
     moves = goal.max_size - @path.size
     if not @can_return(tenant, moves) or @path.has(tenant) { continue }

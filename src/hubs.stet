@@ -5,10 +5,12 @@ import ./circles { Circle, Finder, Limits, Listing, has_route }
 import ./exact
 import ./routes { Route }
 
-// These numbers were tuned on generated exchanges.
-const longest_short_list = 100
+// These numbers were tuned on generated exchanges. A hub has more wishes than both of the first two
+// allow.
+const most_ordinary_wishes = 100
 const times_the_median = 8
 const most_draws_per_wish = 20
+const most_tries_per_member = 100
 
 // As `Finder.list_among`, but the circles through each hub are sampled from the hub itself, and
 // the other searches leave it out. So a household whose circles all have a hub may be in none that
@@ -29,7 +31,7 @@ pub fn list_circles(edit finder: Finder, households: [Size], limits: Limits) -> 
     invariant is_sampled or others == households
 
     draws = min(most_draws_per_wish, (limits.sampled_each * households.size).ceil_div(wishes))
-    drawn = finder.sample_by_wish(hub, others, draws, tries: longest_short_list)
+    drawn = finder.sample_by_wish(hub, others, draws, most_tries_per_member)
 
     // A group that may be small enough to solve exactly needs all of its circles.
     if Set.of(drawn.flat_map(circle => circle.members)).size <= exact.max_households { continue }
@@ -52,6 +54,6 @@ fn hubs_among(households: [Size], finder: Finder) -> List<Size> {
   wishes = finder.graph.wishes[..]
   lengths = households.map(household => wishes[household].size).filter(length => length > 0)
   median = lengths.sorted().get(lengths.size / 2) else return []
-  longest = max(longest_short_list, times_the_median * median)
+  longest = max(most_ordinary_wishes, times_the_median * median)
   households.filter(household => wishes[household].size > longest)
 }

@@ -58,7 +58,7 @@ spec fn returns_within(route: Route, household: Int, moves: Int) -> Bool {
 
 // A search for `goal` has to find the route if it goes on from `path`, on `days`.
 spec fn leads_along(route: Route, path: [Size], days: Days, goal: Goal) -> Bool {
-  not goal.is_random
+  goal.order == :listed
     and route.members.size <= goal.max_size
     and path.is_prefix_of(route.members)
     and days.has(route.date)
