@@ -10,10 +10,10 @@ const end_of_time = Int.max_value()
 // Each block after the previous run's, up to the block `last`, has the days that are set in `mask`.
 data Run { last: Int, mask: u64 }
 
-// A range of any length takes just a few runs. The first run has no days, since it has no
-// beginning.
+// A range of any length takes just a few runs.
 pub type Days { runs: List<Run> }
   claim cover_all_time(@runs)
+  claim @runs[0].mask == 0  // The first run has no beginning, so it can't hold a first day.
 
 type Operation = both | either
 
@@ -65,35 +65,33 @@ pub fn Days.new(windows: [Window], earliest: Date) -> Days {
   }
 
   window = windows.first() else return Days { runs: [Run { last: end_of_time, mask: 0 }] }
-  Days.since(max(window.first, earliest).day_number())
-    .shared_with(Days.until(window.last.day_number()))
+  since = runs_since(max(window.first, earliest).day_number())
+  Days { runs: merged(since, runs_until(window.last.day_number()), :both) }
 }
 
-// This and `until` are only for sharing with each other, which gives them their other end.
-fn Days.since(first: DayNumber) -> Days {
-  claim every number: DayNumber { has_day(result.runs, number) == (number >= first) }
+fn runs_since(first: DayNumber) -> List<Run> {
+  claim cover_all_time(result) and result[0].mask == 0
+  claim every number: DayNumber { has_day(result, number) == (number >= first) }
 
   block = first.floor_div(block_days)
-  Days {
-    runs: [
-      Run { last: block - 1, mask: 0 },
-      Run { last: block, mask: every_day <<% first.floor_mod(block_days) },
-      Run { last: end_of_time, mask: every_day },
-    ],
-  }
+  [
+    Run { last: block - 1, mask: 0 },
+    Run { last: block, mask: every_day <<% first.floor_mod(block_days) },
+    Run { last: end_of_time, mask: every_day },
+  ]
 }
 
-fn Days.until(last: DayNumber) -> Days {
-  claim every number: DayNumber { has_day(result.runs, number) == (number <= last) }
+// These runs have no first day, so they aren't Days until they're merged with some that do.
+fn runs_until(last: DayNumber) -> List<Run> {
+  claim cover_all_time(result)
+  claim every number: DayNumber { has_day(result, number) == (number <= last) }
 
   block = last.floor_div(block_days)
-  Days {
-    runs: [
-      Run { last: block - 1, mask: every_day },
-      Run { last: block, mask: every_day >> (block_days - 1 - last.floor_mod(block_days)) },
-      Run { last: end_of_time, mask: 0 },
-    ],
-  }
+  [
+    Run { last: block - 1, mask: every_day },
+    Run { last: block, mask: every_day >> (block_days - 1 - last.floor_mod(block_days)) },
+    Run { last: end_of_time, mask: 0 },
+  ]
 }
 
 pub fn Days.first(self) -> Date? {
@@ -144,8 +142,6 @@ pub fn Days.shared_with(self, other: Days) -> Days {
   @combined(other, :both)
 }
 
-// It joins neighboring runs that have the same mask. So the same days are always the same value,
-// whichever ranges they came from.
 fn Days.combined(self, other: Days, operation: Operation) -> Days {
   claim every date: Date {
     result.has(date) == match operation {
@@ -154,34 +150,51 @@ fn Days.combined(self, other: Days, operation: Operation) -> Days {
     }
   }
 
+  Days { runs: merged(@runs, other.runs, operation) }
+}
+
+// It joins neighboring runs that have the same mask. So the same days are always the same value,
+// whichever ranges they came from.
+fn merged(ours: [Run], theirs: [Run], operation: Operation) -> List<Run> {
+  proved require cover_all_time(ours) and cover_all_time(theirs)
+  claim cover_all_time(result) and result[0].mask == operation.apply(ours[0].mask, theirs[0].mask)
+  claim every block: Int {
+    if block <= end_of_time {
+      mask_at(result, block) == operation.apply(mask_at(ours, block), mask_at(theirs, block))
+    }
+  }
+
   var runs = List<Run>(), here = 0, there = 0
-  runs.reserve(max(@runs.size, other.runs.size))
-  while here < @runs.size and there < other.runs.size {
+  runs.reserve(max(ours.size, theirs.size))
+  while here < ours.size and there < theirs.size {
     invariant are_in_order(runs) and runs.is_empty() == (here == 0 and there == 0)
+    invariant if runs.size > 0 {
+      runs[0].mask == operation.apply(ours[0].mask, theirs[0].mask)
+    }
+
     invariant if runs.last() is some(done) {
-      goes_on_at(@runs, here, done.last)
-        and goes_on_at(other.runs, there, done.last)
+      goes_on_at(ours, here, done.last)
+        and goes_on_at(theirs, there, done.last)
         and every block: Int {
           if block <= done.last {
-            mask_at(runs, block)
-              == operation.apply(mask_at(@runs, block), mask_at(other.runs, block))
+            mask_at(runs, block) == operation.apply(mask_at(ours, block), mask_at(theirs, block))
           }
         }
     }
 
-    ours = @runs[here]
-    theirs = other.runs[there]
-    last = min(ours.last, theirs.last)
-    mask = operation.apply(ours.mask, theirs.mask)
+    our_run = ours[here]
+    their_run = theirs[there]
+    last = min(our_run.last, their_run.last)
+    mask = operation.apply(our_run.mask, their_run.mask)
     if edit runs.last() is some(previous) and previous.mask == mask {
       previous.last = last
     } else {
       runs.push(Run { last, mask })
     }
 
-    if ours.last == last { here += 1 }
-    if theirs.last == last { there += 1 }
+    if our_run.last == last { here += 1 }
+    if their_run.last == last { there += 1 }
   }
 
-  Days { runs }
+  runs
 }
