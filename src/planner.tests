@@ -5,10 +5,8 @@ import ./samples { day, window, wishing }
 
 type Count = Int where 0 <= it <= 8
 
-fn movers(swap: Swap) -> List<Size> { swap.moves.map(move => move.mover) }
-
 fn chosen_circles(households: List<Household>, max_size: CircleSize = 4) -> List<List<Size>> {
-  propose(Exchange(households), day(0), max_size).plan.swaps.map(movers)
+  propose(Exchange(households), day(0), max_size).plan.swaps.map(Swap.members)
 }
 
 test "a circle that helps more households wins" {
@@ -33,44 +31,13 @@ test "dates at the ends of the calendar work" {
 
   households[1].waiting_since = last
   households[2].waiting_since = try Date.of(1950, 1, 1)
-  expect propose(Exchange(households), last, 4).plan.swaps.map(movers) == [[0, 2]]
+  expect propose(Exchange(households), last, 4).plan.swaps.map(Swap.members) == [[0, 2]]
 }
 
 test "circles are listed by their moving day" {
   var households = wishing([[1], [0], [3], [2]])
   households[1].can_move = [window(9, 9)]
   expect chosen_circles(households) == [[2, 3], [0, 1]]
-}
-
-test "only real circles are chosen, and those left over can't form one" (
-  seed: Int,
-  count: Count,
-  wishes_each: Count,
-) {
-  households = samples.random_households(seed, count, wishes_each)
-  chosen = chosen_circles(households)
-  possible = model.circles(households, 4)
-  moved = chosen.flat_map(members => members)
-  expect chosen.all(members => possible.has(members))
-  expect possible.all(members => members.any(member => moved.has(member)))
-}
-
-test "a member has a fallback exactly when the others can form a circle, and it's the largest" (
-  seed: Int,
-  count: Count,
-  wishes_each: Count,
-  max_size: CircleSize,
-) {
-  households = samples.random_households(seed, min(count, 7), wishes_each)
-  possible = model.circles(households, max_size)
-  for swap in propose(Exchange(households), day(0), max_size).plan.swaps {
-    for without in movers(swap) {
-      others = movers(swap).filter(member => member != without)
-      inner = possible.filter(members => members.all(member => others.has(member)))
-      fallback = swap.fallbacks.first_where(each => each.without == without)
-      expect fallback?.moves.size == inner.map(members => members.size).max()
-    }
-  }
 }
 
 test "a fallback favors those who have waited longest" {
@@ -89,23 +56,9 @@ test "between equal waits, a fallback grants the better wishes" {
   (wishes, expected) = each(([0, 2], [0, 1]), ([2, 0], [1, 2]))
   listed = Exchange(wishing([[1], wishes, [1, 3], [0]]))
   swaps = propose(listed, day(0), 4).plan.swaps
-  expect swaps.map(movers) == [[0, 1, 2, 3]]
+  expect swaps.map(Swap.members) == [[0, 1, 2, 3]]
   fallback = try swaps[0].fallbacks.first_where(each => each.without == 3)
   expect fallback.moves.map(move => Int(move.mover)) == expected
-}
-
-test "a small exchange gets the best of all possible plans" (
-  seed: Int,
-  count: Count,
-  wishes_each: Count,
-  max_size: CircleSize,
-) {
-  households = samples.random_households(seed, count, min(wishes_each, 5))
-  listed = Exchange(households)
-  outcome = propose(listed, day(0), max_size)
-  expect outcome.is_best
-  expect model.merit(households, outcome.plan.swaps.map(movers))
-    == model.best_merit(households, max_size)
 }
 
 test "two circles together can beat the largest one" {
@@ -132,26 +85,6 @@ const least_effort = Effort {
   annealing_steps: 0,
 }
 
-test "even with the least effort, those left over can't form a circle, and are told why" (
-  seed: Int,
-  count: Count,
-  wishes_each: Count,
-) {
-  households = samples.random_households(seed, count, wishes_each)
-  listed = Exchange(households)
-  outcome = propose(listed, day(0), 4, least_effort)
-  moved = outcome.plan.swaps.flat_map(movers)
-  expect model.circles(households, 4).all(members => members.any(member => moved.has(member)))
-  expect outcome.is_best == (moved.is_empty() or has_only_first_choices(outcome, households))
-
-  in_circles = model.circles(households, 4).flat_map(members => members)
-  expect (moved + outcome.waiting.map(each => each.household)).sorted()
-    == List.filled_by(count, index => Size(index))
-  for each in outcome.waiting {
-    expect (each.reason == :not_chosen) == in_circles.has(each.household)
-  }
-}
-
 test "a plan that's chosen from a sample isn't called the best" {
   listed = Exchange(wishing([[1, 2], [0, 2], [0, 1]]))
   expect not propose(listed, day(0), 4, Effort { listed_circles: 3, sampled_circles: 3 }).is_best
@@ -162,8 +95,8 @@ type Limit = Int where 3 <= it <= 6
 test "allowing longer circles never gives a worse plan" (seed: Int, max_size: Limit) {
   households = samples.random_households(seed, 16, 6)
   listed = Exchange(households)
-  shorter = propose(listed, day(0), max_size - 1, least_effort).plan.swaps.map(movers)
-  longer = propose(listed, day(0), max_size, least_effort).plan.swaps.map(movers)
+  shorter = propose(listed, day(0), max_size - 1, least_effort).plan.swaps.map(Swap.members)
+  longer = propose(listed, day(0), max_size, least_effort).plan.swaps.map(Swap.members)
   expect model.merit(households, longer) >= model.merit(households, shorter)
 }
 
@@ -183,7 +116,7 @@ test "everybody who stays is told why, the longest wait first" {
 // Compares everything in an outcome with the model.
 fn expect_right(outcome: Outcome, households: [Household], max_size: CircleSize) {
   possible = model.circles(households, max_size)
-  chosen = outcome.plan.swaps.map(movers)
+  chosen = outcome.plan.swaps.map(Swap.members)
   moved = chosen.flat_map(members => members)
   expect possible.all(members => members.any(member => moved.has(member)))
   if outcome.is_best {
@@ -192,15 +125,16 @@ fn expect_right(outcome: Outcome, households: [Household], max_size: CircleSize)
 
   expect not model.passes_over(households, possible, chosen)
   expect_no_better_regrouping(chosen, households, possible)
-  expect outcome.plan.swaps.map(swap => (swap.date, movers(swap)[0])).is_sorted()
+  expect outcome.plan.swaps.map(swap => (swap.date, swap.members()[0])).is_sorted()
   for swap in outcome.plan.swaps {
-    expect possible.has(movers(swap))  // The model's circles begin with their lowest member.
-    expect swap.date == model.moving_day(households, movers(swap))
+    expect possible.has(swap.members())  // The model's circles begin with their lowest member.
+    expect swap.date == model.moving_day(households, swap.members())
     expect_best_fallbacks(swap, households, possible)
   }
 
   staying =
     List.filled_by(households.size, index => Size(index)).filter(each => not moved.has(each))
+  expect moved.size + staying.size == households.size
   expect outcome.waiting.map(each => (each.household, "{each.reason.name}"))
     == staying
       .sorted_by(each => households[each].waiting_since)
@@ -223,8 +157,8 @@ fn expect_no_better_regrouping(
 }
 
 fn expect_best_fallbacks(swap: Swap, households: [Household], possible: [List<Size>]) {
-  for without in movers(swap) {
-    others = movers(swap).filter(member => member != without)
+  for without in swap.members() {
+    others = swap.members().filter(member => member != without)
     inner = possible.filter(members => members.all(member => others.has(member)))
     offered = swap.fallbacks.filter(each => each.without == without)
     expect offered.size == min(inner.size, 1)
@@ -233,6 +167,33 @@ fn expect_best_fallbacks(swap: Swap, households: [Household], possible: [List<Si
         == inner.map(members => model.merit(households, [members])).max()
     }
   }
+}
+
+test "a small exchange gets the best plan, with the model's circles, fallbacks and reasons" (
+  seed: Int,
+  count: Count,
+  wishes_each: Count,
+) {
+  households = samples.random_households(seed, count, wishes_each)
+  listed = Exchange(households)
+  for max_size in 2..=6 {
+    outcome = propose(listed, day(0), max_size)
+    expect outcome.is_best
+    expect_right(outcome, households, max_size)
+  }
+}
+
+test "even with the least effort, nobody is overlooked, and the verdict is only what's sure" (
+  seed: Int,
+  count: Count,
+  wishes_each: Count,
+) {
+  households = samples.random_households(seed, count, wishes_each)
+  listed = Exchange(households)
+  outcome = propose(listed, day(0), 4, least_effort)
+  expect outcome.is_best
+    == (outcome.plan.swaps.is_empty() or has_only_first_choices(outcome, households))
+  expect_right(outcome, households, 4)
 }
 
 test "with every kind of condition, the circles, fallbacks and reasons are the model's" (
@@ -303,13 +264,13 @@ test "a long waiter gets a newcomer's place, although the sample lacks that circ
   households[other].waiting_since = day(-3000)
   households[7].waiting_since = day(-3000)
   listed = Exchange(households)
-  moved = propose(listed, day(0), 2, least_effort).plan.swaps.flat_map(movers)
+  moved = propose(listed, day(0), 2, least_effort).plan.swaps.flat_map(Swap.members)
   expect moved.sorted() == [0, 1, other, 7]
 }
 
 test "all of the longest waiters get scarce homes, where others have to make way in turn" {
   listed = Exchange(samples.scarce_homes(each(0..5)))
-  moved = propose(listed, day(0), 2).plan.swaps.flat_map(movers)
+  moved = propose(listed, day(0), 2).plan.swaps.flat_map(Swap.members)
   expect moved.count(household => household >= 200) == 100
 }
 
@@ -346,7 +307,7 @@ fn long_waiting_pairs_moved_in_9999(take households: List<Household>) -> Int {
 
   listed = Exchange(households)
   listed.check_waits(last)
-  propose(listed, last, 3).plan.swaps.flat_map(movers).count(each => 200 <= each < 300)
+  propose(listed, last, 3).plan.swaps.flat_map(Swap.members).count(each => 200 <= each < 300)
 }
 
 // Moves the dates before `early` further into the past, and those after `late` into the future.
@@ -412,7 +373,7 @@ test "at any size, everybody gets their first choice if they all can, and that's
   households = samples.with_hidden_circles(count + max_size, count, wishes_each, max_size, 1)
   listed = Exchange(households)
   outcome = propose(listed, day(0), max_size, Effort { annealing_steps: 1_000_000 })
-  (moved, _, preference, _) = model.merit(households, outcome.plan.swaps.map(movers))
+  (moved, _, preference, _) = model.merit(households, outcome.plan.swaps.map(Swap.members))
   expect moved == households.size and -preference == moved
   expect outcome.is_best
 }
@@ -439,13 +400,13 @@ test "a group gets its first choices, although others on the exchange have few w
 test "first choices aren't called the best while somebody waits, who might have moved" {
   listed = Exchange(wishing([[1], [0, 2], [1]]))
   outcome = propose(listed, day(0), 4, least_effort)
-  expect outcome.plan.swaps.map(movers) == [[0, 1]] and not outcome.is_best
+  expect outcome.plan.swaps.map(Swap.members) == [[0, 1]] and not outcome.is_best
 }
 
 test "a carried circle and its fallbacks may be over the size limit, and new circles may not" {
   listed = Exchange(wishing([[1], [2], [3], [4], [5, 0], [0], [7], [8], [6]]))
   outcome = propose(listed, day(0), 2, agreements: [samples.agreement([3, 4, 5, 0, 1, 2])])
-  expect outcome.plan.swaps.map(movers) == [[0, 1, 2, 3, 4, 5]]
+  expect outcome.plan.swaps.map(Swap.members) == [[0, 1, 2, 3, 4, 5]]
   expect outcome.plan.swaps[0].fallbacks.map(each => (each.without, each.moves.size)) == [(5, 5)]
   expect outcome.waiting.all(each => each.reason == :no_circle)
 }
@@ -456,7 +417,7 @@ test "nobody joins, displaces or regroups a carried circle, whatever the effort"
   households[4].waiting_since = day(-5000)
   listed = Exchange(households)
   outcome = propose(listed, day(0), 4, each(Effort {}, least_effort), [samples.agreement([0, 1])])
-  expect outcome.plan.swaps.map(swap => (swap.status, movers(swap)))
+  expect outcome.plan.swaps.map(swap => (swap.status, swap.members()))
     == [(:kept, [0, 1]), (:new, [2, 3])]
   expect outcome.waiting == [Waiting { household: 4, reason: :not_chosen }]
 }
@@ -473,7 +434,7 @@ fn agreements_from(
     fallbacks =
       swap.fallbacks.map(each => (Int(each.without), each.moves.map(move => Int(move.mover))))
     samples.agreement(
-      movers(swap).map(mover => Int(mover)),
+      swap.members().map(mover => Int(mover)),
       time.days_between(day(0), swap.date),
       fallbacks,
     )
@@ -493,10 +454,10 @@ test "in a second round, the model's circles are carried, and the others are pla
   swaps = outcome.plan.swaps
   carried = swaps.filter(swap => swap.status != :new)
   expect carried
-      .map(swap => ("{swap.status.name}", movers(swap), swap.date))
+      .map(swap => ("{swap.status.name}", swap.members(), swap.date))
       .sorted_by(each => each.1)
     == agreements.filter_map(each => model.carried(households, each)).sorted_by(each => each.1)
-  expect swaps.map(swap => (swap.date, movers(swap)[0])).is_sorted()
+  expect swaps.map(swap => (swap.date, swap.members()[0])).is_sorted()
   of_any_size = model.circles(households, 6)
   for swap in swaps { expect_best_fallbacks(swap, households, of_any_size) }
 
@@ -505,7 +466,7 @@ test "in a second round, the model's circles are carried, and the others are pla
     expect each.reason.name == model.reason(households, possible, each.household)
   }
 
-  taken = carried.flat_map(movers).map(member => households[member].id)
+  taken = carried.flat_map(Swap.members).map(member => households[member].id)
   others = households.filter(each => not taken.has(each.id))
   gone =
     before.map(each => each.home.id).filter(home => not others.any(each => each.home.id == home))
@@ -518,7 +479,7 @@ test "in a second round, the model's circles are carried, and the others are pla
 }
 
 fn by_ids(swap: Swap, households: [Household]) -> (Date, List<Text>) {
-  (swap.date, movers(swap).map(member => "{households[member].id}"))
+  (swap.date, swap.members().map(member => "{households[member].id}"))
 }
 
 test "giving up sooner on hard groups costs a later round no verdict, and no moves" {
