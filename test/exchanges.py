@@ -1,6 +1,4 @@
 """Made-up exchanges for the scripts. Each draws only from the `rng` that it's given."""
-import random
-
 from program import day
 
 TOWN_SIZE = 500
@@ -97,13 +95,13 @@ def first_choices(rng, count):
     return households
 
 
-def popular_homes(rng, seed):
+def popular_homes(rng):
     """A hundred households, whose wishes lean toward the first homes."""
-    own, households = random.Random(seed), []
+    households = []
     for number in range(100):
-        since = day(-own.randrange(3000))
-        each = drawn_household(rng, number, [int(100 * own.random() ** 3) for _ in range(12)])
-        households.append({**each, "waiting_since": since})
+        since = day(-rng.randrange(3000))
+        wishes = [int(100 * rng.random() ** 3) for _ in range(12)]
+        households.append(household(number, wishes, since))
     return households
 
 
@@ -111,9 +109,11 @@ def everybody_wants_everything(rng, count):
     return [drawn_household(rng, number, range(count)) for number in range(count)]
 
 
-def with_any_home(rng, households, count):
-    """A few of the tenants would take any home, and half of the others wish for one of theirs."""
-    keen = rng.sample(households, count)
+def any_home_towns(rng, count, keen_count):
+    """Strict towns in which a few tenants would take any home, and half of the others wish for one
+    of theirs."""
+    households = strict_towns(rng, count)
+    keen = rng.sample(households, keen_count)
     for each in households:
         if each in keen:
             each["wishes"] = [other["home"]["id"] for other in households if other is not each]

@@ -4,12 +4,12 @@ against the rules. An argument sets the size of the first one."""
 import collections
 import datetime
 import json
-import random
 import sys
+from random import Random
 
 from checks import check_report, is_new
-from exchanges import everybody_wants_everything, first_choices, ladder, next_round, planted
-from exchanges import popular_homes, scarce, strict_towns, towns, with_any_home
+from exchanges import any_home_towns, everybody_wants_everything, first_choices, ladder, next_round
+from exchanges import planted, popular_homes, scarce, strict_towns, towns
 from model import carried, changes, promises, shared_days
 from program import day, offset, run
 
@@ -47,7 +47,8 @@ def check_next_round(rng, name, households, report, max_circle):
     return document["households"], later
 
 
-def check_rounds(rng, households, max_circles):
+def check_rounds(rng, count, max_circles):
+    households = towns(rng, count)
     report = run({"households": households}, f"--max-circle={max_circles[0]}")
     for number, max_circle in enumerate(max_circles[1:], 2):
         name = f"round {number}"
@@ -84,7 +85,8 @@ def check_put_off(document, agreed, *options):
     return usual
 
 
-def check_weekends(rng, households):
+def check_weekends(rng, count):
+    households = strict_towns(rng, count)
     report = check_put_off({"households": households}, [])
     with open("plan.json", "w") as file:
         json.dump(report, file)
@@ -99,19 +101,25 @@ def check_long_waiters(rng, homes):
     assert moved == homes, "without regard to waiting, about 89% would"
 
 
-rng = random.Random(1)
-check("towns", towns(rng, int(sys.argv[1]) if sys.argv[1:] else 10_000), 0.95)
-check("planted", planted(rng, 2000), 1)
-check("dense", everybody_wants_everything(rng, 101), 1)
-check("ladder", ladder(rng), 0, max_circle=6, is_best=True)
-check("strict towns", strict_towns(rng, 2000), 0.62)
-check("strict towns, long circles", strict_towns(rng, 1000), 0.72, max_circle=6)
-check_long_waiters(rng, 700)
-circles = check("first choices", first_choices(rng, 2000), 1, is_best=True)["circles"]
-assert all(move["choice"] == 1 for circle in circles for move in circle["moves"])
-check_rounds(rng, towns(rng, 2000), [4, 4])
-check_rounds(rng, towns(rng, 1000), [6, 3, 4])
-check_weekends(rng, strict_towns(rng, 1000))
+def check_first_choices(rng, count):
+    circles = check("first choices", first_choices(rng, count), 1, is_best=True)["circles"]
+    assert all(move["choice"] == 1 for circle in circles for move in circle["moves"])
+
+
+# Each scenario has a seed of its own, so adding one changes no other's exchange.
+check("towns", towns(Random(1), int(sys.argv[1]) if sys.argv[1:] else 10_000), 0.95)
+check("planted", planted(Random(2), 2000), 1)
+check("dense", everybody_wants_everything(Random(3), 101), 1)
+check("ladder", ladder(Random(4)), 0, max_circle=6, is_best=True)
+check("strict towns", strict_towns(Random(5), 2000), 0.63)
+check("strict towns, long circles", strict_towns(Random(6), 1000), 0.72, max_circle=6)
+check_long_waiters(Random(7), 700)
+check_first_choices(Random(8), 2000)
+check_rounds(Random(9), 2000, [4, 4])
+check_rounds(Random(10), 1000, [6, 3, 4])
+check_weekends(Random(11), 1000)
+check("any home", any_home_towns(Random(12), 1000, 5), 0.715, max_circle=5)
+
+# In these, a household only has a place if a circle's members go round in another order.
 for seed in [3374, 4401]:
-    check(f"popular homes, seed {seed}", popular_homes(rng, seed), 0.9)
-check("any home", with_any_home(rng, strict_towns(rng, 1000), 5), 0.69, max_circle=5)
+    check(f"popular homes, seed {seed}", popular_homes(Random(seed)), 0.9)
