@@ -9,11 +9,11 @@ def days(first, last):
     return {"first": day(first), "last": day(last)}
 
 
-def household(number, wishes, waiting_since, max_people=2, can_move=None):
+def household(number, wishes, waiting_since=None, max_people=2, can_move=None):
     return {
         "id": f"h{number}",
         "people": 1,
-        "waiting_since": waiting_since,
+        "waiting_since": waiting_since or f"{2000 + number % 25}-01-01",
         "home": {"id": f"home{number}", "max_people": max_people},
         "wishes": [f"home{wish}" for wish in dict.fromkeys(wishes) if wish != number],
         "can_move": [days(0, 30)] if can_move is None else can_move,
@@ -134,6 +134,41 @@ def ladder(rng):
             households[-1]["can_move"] = [days(0, 9)]
     households.append(drawn_household(rng, 1000, range(200)))
     households[-1]["can_move"] = [days(20, 30)]
+    return households
+
+
+def whole_year(rng):
+    """Two hundred households with 50 wishes each, who can all move on any day for a year."""
+    return [household(at, rng.sample(range(200), 50), can_move=[days(0, 364)]) for at in range(200)]
+
+
+def with_single_days(rng, households, share):
+    """Gives each household a range for each of a random share of the year's days, in any order."""
+    return [
+        {**each, "can_move": [days(at, at) for at in rng.sample(range(365), int(share * 365))]}
+        for each in households
+    ]
+
+
+def star(count):
+    """Two tenants would take any of the other homes, and everybody else wishes for just theirs."""
+    return [household(at, range(2, count) if at < 2 else [0, 1]) for at in range(count)]
+
+
+def long_lists(rng, count, keen_count, extras):
+    """A few tenants, anywhere in the input, would take most homes or any. The others wish for some
+    of their homes and for `extras` more, and may have days of their own."""
+    keen = rng.sample(range(count), keen_count)
+    length, latest = rng.choice([count * 3 // 4, count]), rng.choice([0, 30])
+    households = []
+    for number in range(count):
+        if number in keen:
+            wishes, free = rng.sample(range(count), length), days(0, 70)
+        else:
+            wishes = rng.choices(keen, k=3) + rng.sample(range(count), extras)
+            first = rng.randint(0, latest)
+            free = days(first, first + 20)
+        households.append(household(number, wishes, can_move=[free]))
     return households
 
 
