@@ -21,13 +21,11 @@ Rules 1 to 5 hold for new and carried circles alike, on today's input.
 13. How my days are split into ranges never changes the plan.
 
 ## Other rules
-- A direct swap is a circle of two.
-- The size limit doesn't apply to a carried circle's fallbacks.
 - A fallback covers one withdrawal, and is a single circle, even where the remaining members could form two. If several are possible, the one offered is the best by the same order as plans.
-- Where README.md says that everybody can have their first choice, it means every household in the input that isn't carried, and the first wish that it listed.
-- A carried circle whose date no longer suits takes its first shared day even if that's sooner.
+- If everybody can have their first choice at once, the plan gives them that and is called the best possible. That means every household in the input that isn't carried, and the first wish that it listed.
 - The whole input is refused for an unknown field, or for a repeated wish even if its home is gone.
-- A wish that the household doesn't qualify for isn't a mistake. It's skipped, and later wishes keep their ranks.
+- A wish for a home that's gone, or that the household doesn't qualify for, is skipped, and later wishes keep their ranks.
+- A household's date ranges may overlap, repeat or come in any order.
 - Ids and the names of papers are compared exactly, including case and spaces.
 - If an option other than `--carry` is repeated, its last value counts.
 - Mistakes are reported in this order: the options, the households, their waiting dates, a PLAN that can't be read or is at fault, and a past circle whose member is still in its old home.
