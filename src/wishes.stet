@@ -81,6 +81,8 @@ pub fn WishGraph.new(exchange: Exchange, earliest: Date) -> WishGraph {
     for position, home in household.wishes {
       invariant wishes.size == households.size and mirrors(wished_by, wishes)
       invariant every at in mover + 1..households.size { wishes[at].is_empty() }
+
+      // The households before this one already have exactly their usable wishes.
       invariant every at in 0..mover {
         has_usable_wishes(wishes[at], households[at], households[at].wishes, households, earliest)
       }
